@@ -1,0 +1,23 @@
+# Notes
+
+## Open questions about the spec
+- **How does a listener hear a coded version?** The spec registers clip names, so the service holds
+  no audio. The engineer gets each listener's cue sheet, which says what to play under each code.
+  The engineer therefore knows the codes, and can't be a listener in their own round.
+- **What is "repeatedly"?** At least two missed trials, and more than a share of the trials that the
+  listener rated. The engineer sets that share, and the scores that count as a miss.
+- **What about a listener who doesn't finish?** Only control ratings may exclude anyone, so the
+  trials that they did rate count.
+- **Which uncertainty range?** Student's t at 95%, over each listener's own mean difference, and
+  widened for the number of pairs of methods.
+- **When does the order "reverse"?** Only when the ranges support both orders. A material whose mean
+  merely has the other sign is shown with its range, but isn't named as a reversal.
+
+## Rules that must always hold
+1. A listener is set aside only by their ratings of the two controls, and never for a single miss.
+2. The limits, methods and clips don't change once the round has opened.
+3. Every trial has the original, the degraded copy and each method exactly once.
+4. Nothing that a listener is sent tells them which version is behind a code.
+5. No method is declared better when the range for the difference includes zero.
+6. Only a listener can give or change their scores, and only while the round is open. None is lost.
+7. The engineer sees no score or result until the round has closed, and the report is then final.
