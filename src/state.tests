@@ -1,0 +1,43 @@
+// These tests break each rule in `State.rules` on purpose. The routes never do, so nothing else
+// would notice if a rule were weakened or removed.
+import ./plan { Clip }
+
+fn is_allowed(before: State, user_id: Str, make_edit: fn(edit State)) -> Bool {
+  var after = copy before, tx = saved_state.fake_tx(user_id, Moment.epoch())
+  make_edit(edit after)
+  saved_state.run_rules(before, after, edit tx)
+  tx.broken_rule is none
+}
+
+fn small_plan() -> Plan {
+  Plan { title: "Stretch", methods: ["a", "b"], clips: [Clip { name: "snare", material: "drums" }] }
+}
+
+fn State.put_round(edit self, status: Status, id: Str = "r", owner: Str = "eve") {
+  @rounds.put(id, Private(owner, Round { plan: small_plan(), status }))
+}
+
+// Eve has one round, whose id is "r".
+fn with_round(status: Status) -> State {
+  var state = State {}
+  state.put_round(status)
+  state
+}
+
+test "only its engineer can change a round" {
+  draft = with_round(:draft)
+  expect is_allowed(draft, "eve", state => state.rounds.remove("r"))
+  expect not is_allowed(draft, "bo", state => state.rounds.remove("r"))
+  expect not is_allowed(draft, "bo", state => state.put_round(:draft, id: "s"))
+  expect not is_allowed(draft, "bo", state => state.put_round(:draft, owner: "bo"))
+  expect not is_allowed(draft, "eve", state => state.put_round(:draft, owner: "bo"))
+}
+
+test "an engineer has at most 1,000 rounds" {
+  expect is_allowed(State {}, "eve", state => for i in 0..1_000 { state.put_round(:draft, "{i}") })
+  expect not is_allowed(
+    State {},
+    "eve",
+    state => for i in 0..1_001 { state.put_round(:draft, "{i}") },
+  )
+}
