@@ -1,6 +1,8 @@
 // These tests run the real server on a simulated network, disk and clock.
+import server/access_test { Customer }
+import server/request_search
 import server/scenarios { anonymous }
-import ./scenes { sample_plan, sign_up }
+import ./scenes { draft_round, sample_plan, sign_up }
 
 with scenarios
 
@@ -39,4 +41,52 @@ test "a plan that can't be run is refused" {
 
     expect eve.post("/rounds", `{"title":"a","methods":["a","b"],"clips":[]}`).status() == 400
   })
+}
+
+test "a plan can be replaced or deleted until its round opens" {
+  with_server(() => {
+    eve = sign_up("eve")
+    (id, spare) = (draft_round(eve), draft_round(eve))
+    expect eve.put("/rounds/{id}", sample_plan.replace("wsola", "psola")).status() == 200
+    expect eve.delete("/rounds/{spare}").status() == 204
+    expect eve.get("/rounds/{spare}").status() == 404
+
+    expect eve.post("/rounds/{id}/open", "").text_at("status") == "open"
+    expect eve.post("/rounds/{id}/open", "").status() == 409
+    expect eve.put("/rounds/{id}", sample_plan).status() == 409
+    expect eve.delete("/rounds/{id}").status() == 409
+    expect eve.get("/rounds/{id}").text_at("plan.methods.1") == "psola"
+  })
+}
+
+test "an engineer's rounds are listed in pages" {
+  with_server(() => {
+    eve = sign_up("eve")
+    ids = [draft_round(eve), draft_round(sign_up("bo")), draft_round(eve)]
+    first = eve.get("/rounds?limit=1")
+    second = eve.get("/rounds?limit=1&from={first.text_at("next")}")
+    expect first.text_at("rounds.0.id") == ids[0] and second.text_at("rounds.0.id") == ids[2]
+    expect second.json_at("next") == "null"
+  })
+}
+
+// The next two tests find each route by themselves, and copy the requests that are sent here.
+fn set_up_team(name: Str) -> Customer {
+  engineer = sign_up(name)
+  plan = sample_plan
+    .replace("Stretch", "{name}'s test")
+    .replace(`"clips"`, `"limits": {"max_missed_percent": 20}, "clips"`)
+  ids = List.filled_by(2, _ => engineer.post("/rounds", plan).text_at("id"))
+  expect engineer.put("/rounds/{ids[0]}", plan).status() == 200
+  expect engineer.post("/rounds/{ids[1]}/open", "").status() == 200
+  Customer { people: [engineer] }
+}
+
+test "no route shows or changes another team's round" {
+  set_time_limit(5m)
+  access_test.run(with_server, set_up_team)
+}
+
+test "no sequence of requests breaks a rule" (seed: request_search.Seed) {
+  request_search.run(with_server, seed, set_up_team)
 }

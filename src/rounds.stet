@@ -4,10 +4,19 @@ import json { Json }
 import server/http { Created, Reply, Request, Response, SignedIn }
 import server/private_rows { Private }
 import server/verbs { Verbs }
+import ./access
+import ./paging { PageWanted, RoundList, RoundSummary }
 import ./plan { Plan }
 import ./state { database, Round, Status }
 
-pub fn add_routes(edit router: http.Router<Text>) { router.write("POST /rounds", create) }
+pub fn add_routes(edit router: http.Router<Text>) {
+  router.write("POST /rounds", create)
+  router.read("GET /rounds", list)
+  router.read("GET /rounds/:id", show)
+  router.write("PUT /rounds/:id", replace_plan)
+  router.write("DELETE /rounds/:id", delete)
+  router.write("POST /rounds/:id/open", open)
+}
 
 data RoundReply is Json { id: Text, status: Status, plan: Plan }
 
@@ -28,5 +37,49 @@ fn create(caller: SignedIn<Text>, request: Request, plan: Plan) -> Response {
     round = Round { plan }
     state.rounds.insert(id, Private(tx.user_id, round))
     Created(reply_for(id, round)).respond()
+  })
+}
+
+fn list(caller: SignedIn<Text>, request: Request, wanted: PageWanted) -> RoundList {
+  database.read(request, state => {
+    rows = state.rounds.all_with_key(it => it.engineer, caller.id)
+    page = rows.page(wanted.from, wanted.limit, (id, _) => {
+      round = access.engineer(state, caller.id, id).round
+      RoundSummary { id, title: round.plan.title, status: round.status }
+    })
+
+    RoundList { rounds: page.items, next: page.next }
+  })
+}
+
+fn show(caller: SignedIn<Text>, request: Request, id: Str) -> RoundReply {
+  database.read(request, state => reply_for(id, access.engineer(state, caller.id, id).round))
+}
+
+fn replace_plan(caller: SignedIn<Text>, request: Request, id: Str, plan: Plan) -> Response {
+  refuse_repeated_names(plan)
+  database.write(request, caller, (state, tx) => {
+    access.engineer(state, tx.user_id, id).round.status.must_be(:draft)
+    round = Round { plan }
+    state.rounds.put(id, Private(tx.user_id, round))
+    http.json_of(200, reply_for(id, round))
+  })
+}
+
+fn delete(caller: SignedIn<Text>, request: Request, id: Str) -> Response {
+  database.write(request, caller, (state, tx) => {
+    access.engineer(state, tx.user_id, id).round.status.must_be(:draft)
+    state.rounds.remove(id)
+    http.empty(204)
+  })
+}
+
+fn open(caller: SignedIn<Text>, request: Request, id: Str) -> Response {
+  database.write(request, caller, (state, tx) => {
+    draft = access.engineer(state, tx.user_id, id).round
+    draft.status.must_be(:draft)
+    round = Round { ..draft, status: :open }
+    state.rounds.put(id, Private(tx.user_id, round))
+    http.json_of(200, reply_for(id, round))
   })
 }

@@ -1,11 +1,24 @@
 // The stored data, and the rules that every change to it has to pass.
-import server/private_rows { Private }
+import error
+import server/private_rows { Private, Reader }
 import server/saved_state { Tx }
 import server/store
 import ./plan { Plan }
 
 pub type Status = draft | open | closed
 pub data Round { plan: Plan, status: Status = :draft }
+
+// Fails with 409 unless the round has reached this status, and no later one.
+pub fn Status.must_be(self, wanted: Status) {
+  claim succeeds == (self == wanted)
+
+  if self == wanted { return }
+  fail match self {
+    :draft => error.conflict("the round hasn't opened", code: "round_is_draft")
+    :open => error.conflict("the round is open", code: "round_is_open")
+    :closed => error.conflict("the round has closed", code: "round_is_closed")
+  }
+}
 
 pub data RoundIndexes { engineer: store.Index<Text> }
 
@@ -32,6 +45,18 @@ pub State is saved_state.Stored {
       and rounds.all_new_values(before.rounds, round => round.owner, owner => owner == tx.user_id)
     tx.guard_rule("only its engineer can change a round", only_own_rounds)
 
+    rounds_move_forward = rounds.all_changes(before.rounds, (_, earlier, later) => {
+      round_may_become(
+        earlier.map(row => contents(row, private_rows.read_as(row.owner))),
+        later.map(row => contents(row, private_rows.read_as(row.owner))),
+      )
+    })
+
+    tx.guard_rule(
+      "a round's plan is fixed once it opens, and it never reopens",
+      rounds_move_forward,
+    )
+
     within_quota = rounds.all_new_values(
       before.rounds,
       round => round.owner,
@@ -42,5 +67,20 @@ pub State is saved_state.Stored {
       within_quota,
       message: "You have too many rounds.",
     )
+  }
+}
+
+fn contents<T: Copy>(row: Private<T>, reader: Reader) -> T {
+  row.read(reader) else panic("a row is read as its owner")
+}
+
+// None stands for a round that doesn't exist.
+fn round_may_become(earlier: Round?, later: Round?) -> Bool {
+  from = earlier else return later?.status == :draft
+  to = later else return from.status == :draft
+  match from.status {
+    :draft => to.status == :draft or (to.status == :open and to.plan == from.plan)
+    :open => to.status != :draft and to.plan == from.plan
+    :closed => to == from
   }
 }

@@ -1,6 +1,6 @@
 // These tests break each rule in `State.rules` on purpose. The routes never do, so nothing else
 // would notice if a rule were weakened or removed.
-import ./plan { Clip }
+import ./plan { Clip, Limits }
 
 fn is_allowed(before: State, user_id: Str, make_edit: fn(edit State)) -> Bool {
   var after = copy before, tx = saved_state.fake_tx(user_id, Moment.epoch())
@@ -40,4 +40,22 @@ test "an engineer has at most 1,000 rounds" {
     "eve",
     state => for i in 0..1_001 { state.put_round(:draft, "{i}") },
   )
+}
+
+test "a round goes from draft to open to closed, and only a draft can be removed" {
+  (from, to) = (each(Status.all), each(Status.all))
+  is_step = (from, to) is (:draft, :open) | (:open, :closed)
+  expect is_allowed(with_round(from), "eve", state => state.put_round(to))
+    == (from == to or is_step)
+  expect is_allowed(State {}, "eve", state => state.put_round(to)) == (to == :draft)
+  expect is_allowed(with_round(from), "eve", state => state.rounds.remove("r")) == (from == :draft)
+}
+
+test "the limits can change only in a draft" {
+  (from, to) = (each(Status.all), each(Status.all))
+  var plan = small_plan()
+  plan.limits = Limits { max_missed_percent: 50 }
+  changed = Private("eve", Round { plan, status: to })
+  expect is_allowed(with_round(from), "eve", state => state.rounds.put("r", changed))
+    == (from == :draft and to == :draft)
 }
