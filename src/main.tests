@@ -73,9 +73,10 @@ test "an engineer's rounds are listed in pages" {
 // The next two tests find each route by themselves, and copy the requests that are sent here.
 fn set_up_team(name: Str) -> Customer {
   engineer = sign_up(name)
+  limits = `{"original_at_least": 80, "degraded_at_most": 40, "max_missed_percent": 20}`
   plan = sample_plan
     .replace("Stretch", "{name}'s test")
-    .replace(`"clips"`, `"limits": {"max_missed_percent": 20}, "clips"`)
+    .replace(`"clips"`, `"limits": ` + limits + `, "clips"`)
   ids = List.filled_by(2, _ => engineer.post("/rounds", plan).text_at("id"))
   expect engineer.put("/rounds/{ids[0]}", plan).status() == 200
   expect engineer.post("/rounds/{ids[1]}/open", "").status() == 200

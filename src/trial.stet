@@ -1,0 +1,83 @@
+// A trial is every version of one clip, in a shuffled order and under random codes.
+import server/store
+import ./plan { Plan }
+
+// A method is known by its position in the plan, as a clip is.
+pub type Version = original | degraded | method(Size)
+
+// `codes` and `versions` are both in the order that the listener is given.
+pub type Trial {
+  pub readonly clip: Size,
+  pub readonly codes: List<Text>,
+  pub readonly versions: List<Version>,
+}
+  claim has_each_once(@versions)
+  claim @codes.size == @versions.size and are_distinct(@codes)
+
+pub Trial is store.Row
+pub Trial is Equal
+
+// Two of the places go to the controls, so this leaves no room for anything else.
+fn has_each_once(versions: [Version]) -> Bool {
+  versions.size >= 2
+    and versions.count(version => version == :original) == 1
+    and versions.count(version => version == :degraded) == 1
+    and every at in 0..versions.size - 2 { versions.count(version => version == :method(at)) == 1 }
+}
+
+fn are_distinct(codes: [Text]) -> Bool {
+  every i in 0..codes.size {
+    every j in 0..i { codes[i] != codes[j] }
+  }
+}
+
+pub fn Trial.fits(self, plan: Plan) -> Bool {
+  @clip < plan.clips.size and @versions.size == plan.methods.size + 2
+}
+
+// Makes one listener's trials: one for each clip, in an order of their own.
+pub fn deal(plan: Plan) -> List<Trial> {
+  claim result.size == plan.clips.size
+  claim every trial in result { trial.fits(plan) }
+  claim is_permutation(result.map(trial => trial.clip), range_list(0, plan.clips.size))
+
+  var clips = List.filled_by(plan.clips.size, clip => clip), trials = List<Trial>()
+  shuffle(edit clips)
+  for clip in clips { trials.push(deal_trial(plan, clip)) }
+  trials
+}
+
+fn deal_trial(plan: Plan, clip: Size) -> Trial {
+  claim result.clip == clip and result.versions.size == plan.methods.size + 2
+
+  var versions: List<Version> = [:original, :degraded]
+  for at in 0..plan.methods.size { versions.push(:method(at)) }
+  shuffle(edit versions)
+  Trial { clip, codes: draw_codes(versions.size), versions }
+}
+
+// This and `draw_codes` use Random itself, and not a seeded generator, whose later draws could be
+// worked out from the codes.
+fn shuffle<T>(edit items: [T]) {
+  claim is_permutation(items, old items)
+
+  for at in 1..items.size { items.swap(at, Random.below(at + 1)) }
+}
+
+// There's no 0, 1, I or O, which people mistake for each other.
+const code_alphabet = "23456789ABCDEFGHJKLMNPQRSTUVWXYZ"
+const code_size = 8
+
+// This is told only how many codes to draw, so that they can't depend on the versions.
+fn draw_codes(count: Size) -> List<Text> {
+  claim result.size == count and are_distinct(result)
+
+  var codes = List<Text>()
+  while codes.size < count {
+    var code = ""
+    for _ in 0..code_size { code.push(code_alphabet[Random.below(code_alphabet.size)]) }
+    codes.push_unique(code)
+  }
+
+  codes
+}

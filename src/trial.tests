@@ -1,0 +1,50 @@
+import ./plan { Clip }
+
+fn plan_with(methods: Int, clips: Int) -> Plan {
+  Plan {
+    title: "Stretch",
+    methods: List.filled_by(methods, at => "method {at}"),
+    clips: List.filled_by(clips, at => Clip { name: "clip {at}", material: "drums" }),
+  }
+}
+
+test "a listener gets each clip once, with every version under a code of its own" {
+  (methods, clips) = (each(2, 10), each(1, 100))
+  trials = deal(plan_with(methods, clips))
+  expect trials.map(trial => Int(trial.clip)).sorted() == List.filled_by(clips, at => Int(at))
+
+  for trial in trials {
+    expect trial.versions.has(:original) and trial.versions.has(:degraded)
+    for at in 0..methods { expect trial.versions.has(:method(at)) }
+  }
+
+  expect Set.of(trials.flat_map(trial => trial.codes)).size == clips * (methods + 2)
+}
+
+// Each count should be about 200, give or take 14.
+test "every order of the versions is equally likely" {
+  var counts = Map<Text, Int>()
+  for _ in 0..4_800 { counts.increment("{deal(plan_with(2, 1))[0].versions}") }
+  expect counts.size == 24 and counts.all((_, count) => 130 < count < 270)
+}
+
+test "every order of the clips is equally likely" {
+  var counts = Map<Text, Int>()
+  for _ in 0..1_200 {
+    counts.increment("{deal(plan_with(2, 3)).map(trial => trial.clip)}")
+  }
+
+  expect counts.size == 6 and counts.all((_, count) => 130 < count < 270)
+}
+
+test "sorting the codes doesn't find a control" {
+  control: Version = each(:original, :degraded)
+  var counts = Map<Int, Int>()
+  for _ in 0..800 {
+    trial = deal(plan_with(2, 1))[0]
+    code = trial.codes[trial.versions.find(control) else panic("no control")]
+    counts.increment(trial.codes.count(other => other < code))
+  }
+
+  expect counts.size == 4 and counts.all((_, count) => 130 < count < 270)
+}
