@@ -1,7 +1,8 @@
 // Who may see and do what. Handlers look inside rows only through these functions.
 import error
 import server/private_rows { Reader }
-import ./state { Round, State }
+import ./sheet { BlindTrial }
+import ./state { contents, Round, State, Status }
 
 // Shows that the caller made this round.
 pub check Engineer { pub round_id: Text, pub round: Round, reader: Reader }
@@ -19,4 +20,32 @@ pub fn engineer(state: State, user_id: Str, round_id: Str) -> Engineer {
   stored = error.found(state.rounds.get(round_id))
   round = error.found(stored.read(reader))
   Engineer { round_id, round, reader }
+}
+
+// Shows that the caller is enrolled in this round. Its fields are private, so a listener's routes
+// can't reach the methods, the limits or the versions behind the codes.
+pub check Listener { round_id: Text, id: Text, round: Round, reader: Reader }
+
+pub fn listener(state: State, user_id: Str, round_id: Str) -> Listener {
+  claim if succeeds {
+    result.round_id == round_id
+      and result.id == user_id
+      and state.seats.row((round_id, user_id)) is not none
+  }
+
+  if not state.seats.has((round_id, user_id)) { fail error.not_found() }
+  stored = state.rounds.get(round_id) else panic("a round that has listeners is never removed")
+  reader = private_rows.read_as(stored.owner)
+  Listener { round_id, id: user_id, round: contents(stored, reader), reader }
+}
+
+pub fn Listener.title(self) -> Str { @round.plan.title }
+
+pub fn Listener.status(self) -> Status { @round.status }
+
+pub fn Listener.trials(self, state: State) -> List<BlindTrial> {
+  state.trials.all().under((@round_id, @id)).to_list().map((((_, _, number), stored)) => {
+    trial = contents(stored, @reader)
+    sheet.blind(number, @round.plan.clips[trial.clip].name, trial)
+  })
 }

@@ -11,15 +11,19 @@ import server/private_rows
 import server/saved_state
 import ./access
 import ./accounts
+import ./listening
+import ./panel
 import ./rounds
 import ./state { database }
 
 // These are the only functions that can look inside a saved row.
-claim never uses private_rows.read_as except [access.engineer, state.State.rules]
+claim never uses private_rows.read_as except [access.engineer, access.listener, state.State.rules]
 
 fn add_routes(edit router: http.Router<Text>) {
   accounts.add_routes(edit router)
   rounds.add_routes(edit router)
+  panel.add_routes(edit router)
+  listening.add_routes(edit router)
   router.health("/healthz", () => true)
 }
 

@@ -2,7 +2,7 @@
 import server/access_test { Customer }
 import server/request_search
 import server/scenarios { anonymous }
-import ./scenes { draft_round, sample_plan, sign_up }
+import ./scenes { draft_round, enroll, new_listener, open_round, sample_plan, sign_up }
 
 with scenarios
 
@@ -70,6 +70,37 @@ test "an engineer's rounds are listed in pages" {
   })
 }
 
+test "only another member can be enrolled, once, and only in an open round" {
+  with_server(() => {
+    (eve, ann) = (sign_up("eve"), sign_up("ann"))
+    expect enroll(eve, draft_round(eve), "ann").text_at("error") == "round_is_draft"
+
+    id = open_round(eve)
+    expect ann.get("/listening/{id}").status() == 404
+    expect enroll(ann, id, "ann").status() == 404
+    expect enroll(eve, id, "nobody").text_at("error") == "unknown_member"
+    expect enroll(eve, id, "Eve").text_at("error") == "own_round"
+    expect enroll(eve, id, "Ann").text_at("name") == "ann"
+    expect enroll(eve, id, "ann").text_at("error") == "already_enrolled"
+    expect ann.get("/listening").text_at("rounds.0.id") == id
+  })
+}
+
+test "a listener sees the same codes each time, and nothing of the methods or the limits" {
+  with_server(() => {
+    eve = sign_up("eve")
+    id = open_round(eve)
+    (ann, bo) = (new_listener(eve, id, "ann"), new_listener(eve, id, "bo"))
+    sheet = ann.get("/listening/{id}")
+    expect sheet.int_at("trials.size") == 3 and sheet.int_at("trials.2.codes.size") == 4
+    for word in ["vocoder", "wsola", "original", "degraded"] { expect not sheet.contains(word) }
+
+    expect ann.get("/listening/{id}").body == sheet.body
+    expect not bo.get("/listening/{id}").contains(sheet.text_at("trials.0.codes.0"))
+    expect ann.get("/rounds/{id}").status() == 404
+  })
+}
+
 // The next two tests find each route by themselves, and copy the requests that are sent here.
 fn set_up_team(name: Str) -> Customer {
   engineer = sign_up(name)
@@ -80,12 +111,17 @@ fn set_up_team(name: Str) -> Customer {
   ids = List.filled_by(2, _ => engineer.post("/rounds", plan).text_at("id"))
   expect engineer.put("/rounds/{ids[0]}", plan).status() == 200
   expect engineer.post("/rounds/{ids[1]}/open", "").status() == 200
-  Customer { people: [engineer] }
+  listener = new_listener(engineer, ids[1], "{name}-listener")
+  expect listener.get("/listening").status() == 200
+  expect listener.get("/listening/{ids[1]}").status() == 200
+  Customer { people: [engineer, listener] }
 }
 
 test "no route shows or changes another team's round" {
   set_time_limit(5m)
-  access_test.run(with_server, set_up_team)
+
+  // Any member may be asked to listen, whoever else they listen for.
+  access_test.run(with_server, set_up_team, [:shared_input("POST /rounds/:id/listeners", "name")])
 }
 
 test "no sequence of requests breaks a rule" (seed: request_search.Seed) {

@@ -1,5 +1,6 @@
 // Helpers for the tests that run the whole server, on a simulated network, disk and clock.
-import server/scenarios { TestClient, anonymous, as_user }
+import json
+import server/scenarios { Reply, TestClient, anonymous, as_user }
 
 pub fn sign_up(name: Str) -> TestClient {
   as_user(name).with_login(anonymous().post("/join", "name={name}&password={name}+password", :form))
@@ -15,4 +16,18 @@ pub const sample_plan = """
 // Returns the new round's id.
 pub fn draft_round(engineer: TestClient) -> Text {
   engineer.post("/rounds", sample_plan).text_at("id")
+}
+
+pub fn open_round(engineer: TestClient) -> Text {
+  engineer.post("/rounds/{draft_round(engineer)}/open", "").text_at("id")
+}
+
+pub fn enroll(engineer: TestClient, id: Str, name: Str) -> Reply {
+  engineer.post("/rounds/{id}/listeners", json.object().put("name", name).finish())
+}
+
+pub fn new_listener(engineer: TestClient, id: Str, name: Str) -> TestClient {
+  listener = sign_up(name)
+  expect enroll(engineer, id, name).status() == 201
+  listener
 }

@@ -4,6 +4,7 @@ import server/private_rows { Private, Reader }
 import server/saved_state { Tx }
 import server/store
 import ./plan { Plan }
+import ./trial { Trial }
 
 pub type Status = draft | open | closed
 pub data Round { plan: Plan, status: Status = :draft }
@@ -26,9 +27,23 @@ pub RoundIndexes is store.Indexes<Text, Private<Round>> {
   fn add_keys(edit self, _id: Text, round: Private<Round>) { @engineer.add(round.owner) }
 }
 
+// A listener's place in a round.
+pub data Seat { name: Text }
+
+pub type SeatKey = (Text, Text)        // The ids of the round and the listener.
+pub type TrialKey = (Text, Text, Int)  // The same, and the trial's number.
+
+pub data SeatIndexes { listener: store.Index<Text> }
+
+pub SeatIndexes is store.Indexes<SeatKey, Private<Seat>> {
+  fn add_keys(edit self, key: SeatKey, _seat: Private<Seat>) { @listener.add(key.1) }
+}
+
 // Every row's owner is the engineer who made the round. Only access.stet can look inside one.
 pub type State {
   pub rounds: store.Table<Text, Private<Round>, store.InMemory, RoundIndexes> = store.Table(),
+  pub seats: store.Table<SeatKey, Private<Seat>, store.InMemory, SeatIndexes> = store.Table(),
+  pub trials: store.Table<TrialKey, Private<Trial>> = store.Table(),
 }
 
 pub State is store.Tables
@@ -39,7 +54,7 @@ pub State is saved_state.Stored {
   keeps_members = true
 
   fn rules(before: State, after: State, edit tx: Tx) {
-    State { rounds } = after
+    State { rounds, seats, trials } = after
 
     only_own_rounds = rounds.all_old_rows(before.rounds, round => round.owner == tx.user_id)
       and rounds.all_new_values(before.rounds, round => round.owner, owner => owner == tx.user_id)
@@ -57,6 +72,28 @@ pub State is saved_state.Stored {
       rounds_move_forward,
     )
 
+    seats_are_kept = seats.all_changes(before.seats, ((round_id, listener_id), earlier, later) => {
+      earlier is none
+        and later?.owner == tx.user_id
+        and listener_id != tx.user_id
+        and before.open_plan(round_id, private_rows.read_as(tx.user_id)) is not none
+    })
+
+    tx.guard_rule("the engineer enrolls others in an open round, for good", seats_are_kept)
+
+    trials_are_fair = trials.all_changes(before.trials, ((round_id, _, _), earlier, later) => {
+      stored = later else return false
+      reader = private_rows.read_as(stored.owner)
+      plan = before.open_plan(round_id, reader) else return false
+      earlier is none and stored.owner == tx.user_id and contents(stored, reader).fits(plan)
+    })
+
+    tx.guard_rule("a trial is dealt from its round's plan, and stays as dealt", trials_are_fair)
+
+    has_room =
+      seats.all_changes(before.seats, ((round_id, _), _, _) => seats.count_under(round_id) <= 200)
+    tx.guard_rule("a round has at most 200 listeners", has_room, message: "The round is full.")
+
     within_quota = rounds.all_new_values(
       before.rounds,
       round => round.owner,
@@ -70,7 +107,7 @@ pub State is saved_state.Stored {
   }
 }
 
-fn contents<T: Copy>(row: Private<T>, reader: Reader) -> T {
+pub fn contents<T: Copy>(row: Private<T>, reader: Reader) -> T {
   row.read(reader) else panic("a row is read as its owner")
 }
 
@@ -83,4 +120,11 @@ fn round_may_become(earlier: Round?, later: Round?) -> Bool {
     :open => to.status != :draft and to.plan == from.plan
     :closed => to == from
   }
+}
+
+// Returns none unless the round is open, and is the reader's.
+fn State.open_plan(self, round_id: Str, reader: Reader) -> Plan? {
+  stored = try @rounds.get(round_id)
+  round = try stored.read(reader)
+  if round.status == :open { round.plan } else { none }
 }

@@ -59,3 +59,50 @@ test "the limits can change only in a draft" {
   expect is_allowed(with_round(from), "eve", state => state.rounds.put("r", changed))
     == (from == :draft and to == :draft)
 }
+
+fn State.put_seat(edit self, listener: Str, owner: Str = "eve") {
+  @seats.put(("r", listener), Private(owner, Seat { name: listener }))
+}
+
+fn State.put_trial(edit self, take trial: Trial, owner: Str = "eve") {
+  @trials.put(("r", "ann", 1), Private(owner, trial))
+}
+
+fn dealt_from(plan: Plan) -> Trial { trial.deal(plan)[0] }
+
+// Ann is a listener in Eve's round, and has one trial.
+fn with_listener(status: Status) -> State {
+  var state = with_round(status)
+  state.put_seat("ann")
+  state.put_trial(dealt_from(small_plan()))
+  state
+}
+
+test "the engineer enrolls others in an open round, for good" {
+  status = each(Status.all)
+  expect is_allowed(with_round(status), "eve", state => state.put_seat("ann")) == (status == :open)
+  expect not is_allowed(with_round(status), "eve", state => state.put_seat("eve"))
+  expect not is_allowed(with_round(status), "bo", state => state.put_seat("ann", owner: "bo"))
+  expect not is_allowed(with_listener(status), "eve", state => state.seats.remove(("r", "ann")))
+}
+
+test "a trial is dealt from its round's plan, and stays as dealt" {
+  status = each(Status.all)
+  (empty, dealt) = (with_round(status), with_listener(status))
+  fair = dealt_from(small_plan())
+  foreign = dealt_from(Plan { ..small_plan(), methods: ["a", "b", "c"] })
+  expect is_allowed(empty, "eve", state => state.put_trial(fair)) == (status == :open)
+  expect not is_allowed(empty, "eve", state => state.put_trial(foreign))
+  expect not is_allowed(empty, "ann", state => state.put_trial(fair))
+  expect not is_allowed(dealt, each("eve", "ann"), state => state.put_trial(fair))
+  expect not is_allowed(dealt, each("eve", "ann"), state => state.trials.remove(("r", "ann", 1)))
+}
+
+test "a round has at most 200 listeners" {
+  expect is_allowed(with_round(:open), "eve", state => for i in 0..200 { state.put_seat("{i}") })
+  expect not is_allowed(
+    with_round(:open),
+    "eve",
+    state => for i in 0..201 { state.put_seat("{i}") },
+  )
+}

@@ -1,0 +1,39 @@
+// The engineer's routes for a round's listeners.
+import error
+import json { Json }
+import server/http { Created, Reply, Request, Response, SignedIn }
+import server/private_rows { Private }
+import server/verbs { Verbs }
+import ./access
+import ./state { database, Seat }
+import ./trial
+
+pub fn add_routes(edit router: http.Router<Text>) {
+  router.write("POST /rounds/:id/listeners", enroll)
+}
+
+// The name that the listener signed up with.
+data NewListener is Json { name: Text }
+
+fn enroll(caller: SignedIn<Text>, request: Request, id: Str, new: NewListener) -> Response {
+  database.write(request, caller, (state, tx) => {
+    round = access.engineer(state, tx.user_id, id).round
+    round.status.must_be(:open)
+    member = tx.members.by_name(new.name)
+      else fail error.bad_request("nobody has signed up with that name", code: "unknown_member")
+    if member.id == tx.user_id {
+      fail error.conflict("the engineer knows the codes, so can't listen", code: "own_round")
+    }
+
+    if state.seats.has((id, member.id)) {
+      fail error.conflict("they're already a listener", code: "already_enrolled")
+    }
+
+    state.seats.insert((id, member.id), Private(tx.user_id, Seat { name: member.name }))
+    for at, dealt in trial.deal(round.plan) {
+      state.trials.insert((id, member.id, at + 1), Private(tx.user_id, dealt))
+    }
+
+    Created(NewListener { name: member.name }).respond()
+  })
+}
