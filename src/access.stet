@@ -1,8 +1,8 @@
 // Who may see and do what. Handlers look inside rows only through these functions.
 import error
 import server/private_rows { Reader }
-import ./sheet { BlindTrial }
-import ./state { contents, Round, State, Status }
+import ./sheet { BlindTrial, CuedTrial }
+import ./state { contents, Round, Seat, State, Status }
 
 // Shows that the caller made this round.
 pub check Engineer { pub round_id: Text, pub round: Round, reader: Reader }
@@ -20,6 +20,18 @@ pub fn engineer(state: State, user_id: Str, round_id: Str) -> Engineer {
   stored = error.found(state.rounds.get(round_id))
   round = error.found(stored.read(reader))
   Engineer { round_id, round, reader }
+}
+
+// Returns each listener's id and seat, in the order that they signed up.
+pub fn Engineer.seats(self, state: State) -> List<(Text, Seat)> {
+  rows = state.seats.all().under(@round_id).to_list()
+  rows.map((((_, listener_id), stored)) => (listener_id, contents(stored, @reader)))
+}
+
+pub fn Engineer.cue_sheet(self, state: State, listener_id: Str) -> List<CuedTrial> {
+  if not state.seats.has((@round_id, listener_id)) { fail error.not_found() }
+  rows = state.trials.all().under((@round_id, listener_id)).to_list()
+  rows.map((((_, _, number), stored)) => sheet.cued(number, @round.plan, contents(stored, @reader)))
 }
 
 // Shows that the caller is enrolled in this round. Its fields are private, so a listener's routes

@@ -1,8 +1,11 @@
 // These tests run the real server on a simulated network, disk and clock.
+import json
 import server/access_test { Customer }
 import server/request_search
 import server/scenarios { anonymous }
-import ./scenes { draft_round, enroll, new_listener, open_round, sample_plan, sign_up }
+import ./scenes {
+  cue_sheet, draft_round, enroll, new_listener, open_round, sample_plan, sign_up, version_name,
+}
 
 with scenarios
 
@@ -101,6 +104,25 @@ test "a listener sees the same codes each time, and nothing of the methods or th
   })
 }
 
+test "the cue sheet says what to play under each of a listener's codes, and only to the engineer" {
+  with_server(() => {
+    eve = sign_up("eve")
+    id = open_round(eve)
+    ann = new_listener(eve, id, "ann")
+    (cued, blind) = (cue_sheet(eve, id, "ann"), ann.get("/listening/{id}"))
+    expect cued.map(trial => trial.clip).sorted() == ["aria", "cello", "snare"]
+    for at, trial in cued {
+      expect trial.cues.map(version_name).sorted() == ["degraded", "original", "vocoder", "wsola"]
+      expect blind.json_at("trials.{at}.codes") == json.encode(trial.cues.map(cue => cue.code))
+      expect blind.text_at("trials.{at}.clip") == trial.clip
+    }
+
+    ann_id = eve.get("/rounds/{id}/listeners").text_at("listeners.0.id")
+    expect ann.get("/rounds/{id}/listeners/{ann_id}/cues").status() == 404
+    expect eve.get("/rounds/{id}/listeners/nobody/cues").status() == 404
+  })
+}
+
 // The next two tests find each route by themselves, and copy the requests that are sent here.
 fn set_up_team(name: Str) -> Customer {
   engineer = sign_up(name)
@@ -114,7 +136,8 @@ fn set_up_team(name: Str) -> Customer {
   listener = new_listener(engineer, ids[1], "{name}-listener")
   expect listener.get("/listening").status() == 200
   expect listener.get("/listening/{ids[1]}").status() == 200
-  Customer { people: [engineer, listener] }
+  _ = cue_sheet(engineer, ids[1], listener.name)
+  Customer { people: [engineer, listener], refused: [(listener, "/rounds/:id/*")] }
 }
 
 test "no route shows or changes another team's round" {

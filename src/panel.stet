@@ -5,15 +5,19 @@ import server/http { Created, Reply, Request, Response, SignedIn }
 import server/private_rows { Private }
 import server/verbs { Verbs }
 import ./access
+import ./sheet { CuedTrial }
 import ./state { database, Seat }
 import ./trial
 
 pub fn add_routes(edit router: http.Router<Text>) {
   router.write("POST /rounds/:id/listeners", enroll)
+  router.read("GET /rounds/:id/listeners", list)
+  router.read("GET /rounds/:id/listeners/:listener/cues", show_cues)
 }
 
 // The name that the listener signed up with.
 data NewListener is Json { name: Text }
+data ListenerReply is Json { id: Text, name: Text }
 
 fn enroll(caller: SignedIn<Text>, request: Request, id: Str, new: NewListener) -> Response {
   database.write(request, caller, (state, tx) => {
@@ -34,6 +38,28 @@ fn enroll(caller: SignedIn<Text>, request: Request, id: Str, new: NewListener) -
       state.trials.insert((id, member.id, at + 1), Private(tx.user_id, dealt))
     }
 
-    Created(NewListener { name: member.name }).respond()
+    Created(ListenerReply { id: member.id, name: member.name }).respond()
+  })
+}
+
+data PanelReply is Json { listeners: List<ListenerReply> }
+
+fn list(caller: SignedIn<Text>, request: Request, id: Str) -> PanelReply {
+  database.read(request, state => {
+    seats = access.engineer(state, caller.id, id).seats(state)
+    PanelReply {
+      listeners: seats.map(((listener_id, seat)) => ListenerReply {
+        id: listener_id,
+        name: seat.name,
+      }),
+    }
+  })
+}
+
+data CueSheet is Json { trials: List<CuedTrial> }
+
+fn show_cues(caller: SignedIn<Text>, request: Request, id: Str, listener: Str) -> CueSheet {
+  database.read(request, state => {
+    CueSheet { trials: access.engineer(state, caller.id, id).cue_sheet(state, listener) }
   })
 }

@@ -1,6 +1,7 @@
 // Helpers for the tests that run the whole server, on a simulated network, disk and clock.
 import json
 import server/scenarios { Reply, TestClient, anonymous, as_user }
+import ./sheet { Cue, CuedTrial }
 
 pub fn sign_up(name: Str) -> TestClient {
   as_user(name).with_login(anonymous().post("/join", "name={name}&password={name}+password", :form))
@@ -31,3 +32,16 @@ pub fn new_listener(engineer: TestClient, id: Str, name: Str) -> TestClient {
   expect enroll(engineer, id, name).status() == 201
   listener
 }
+
+pub fn cue_sheet(engineer: TestClient, id: Str, name: Str) -> List<CuedTrial> {
+  panel = engineer.get("/rounds/{id}/listeners")
+  for at in 0..panel.int_at("listeners.size") {
+    if panel.text_at("listeners.{at}.name") != name { continue }
+    sheet = engineer.get("/rounds/{id}/listeners/{panel.text_at("listeners.{at}.id")}/cues")
+    return json.try_decode<List<CuedTrial>>(sheet.json_at("trials")) else panic("not a cue sheet")
+  }
+
+  panic("{name} isn't a listener")
+}
+
+pub fn version_name(cue: Cue) -> Text { cue.method else cue.role.name }

@@ -1,6 +1,8 @@
-// What a listener is shown of their trials.
+// The two views of a trial. The listener's has the codes alone, and the engineer's says what to
+// play under each.
 import json { Json }
-import ./trial { Trial }
+import ./plan { Plan }
+import ./trial { Trial, Version }
 
 // Trials are numbered from 1, in the order that they were dealt.
 pub data BlindTrial is Json { number: Int, clip: Text, codes: List<Text> }
@@ -16,4 +18,26 @@ pub proof fn versions_are_hidden(number: Int, clip_name: Str, one: Trial, other:
   require one.codes == other.codes
 
   claim blind(number, clip_name, one) == blind(number, clip_name, other)
+}
+
+pub type Role = original | degraded | method
+
+// The role is apart from the method's name, so that a method may be called "original".
+pub data Cue { code: Text, role: Role, method: Text? = none }
+pub data CuedTrial is Json { number: Int, clip: Text, cues: List<Cue> }
+
+pub fn cued(number: Int, plan: Plan, trial: Trial) -> CuedTrial {
+  CuedTrial {
+    number,
+    clip: plan.clips[trial.clip].name,
+    cues: List.filled_by(trial.codes.size, at => cue(plan, trial.codes[at], trial.versions[at])),
+  }
+}
+
+fn cue(plan: Plan, code: Str, version: Version) -> Cue {
+  match version {
+    :original => Cue { code, role: :original }
+    :degraded => Cue { code, role: :degraded }
+    :method(at) => Cue { code, role: :method, method: plan.methods[at] }
+  }
 }
