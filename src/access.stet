@@ -1,6 +1,7 @@
 // Who may see and do what. Handlers look inside rows only through these functions.
 import error
-import server/private_rows { Reader }
+import server/private_rows { Private, Reader }
+import ./plan { Score }
 import ./sheet { BlindTrial, CuedTrial }
 import ./state { contents, Round, Seat, State, Status }
 
@@ -26,6 +27,11 @@ pub fn engineer(state: State, user_id: Str, round_id: Str) -> Engineer {
 pub fn Engineer.seats(self, state: State) -> List<(Text, Seat)> {
   rows = state.seats.all().under(@round_id).to_list()
   rows.map((((_, listener_id), stored)) => (listener_id, contents(stored, @reader)))
+}
+
+pub fn Engineer.trials_rated(self, state: State, listener_id: Str) -> Int {
+  rows = state.trials.all().under((@round_id, listener_id)).values()
+  rows.count(stored => contents(stored, @reader).scores is not none)
 }
 
 pub fn Engineer.cue_sheet(self, state: State, listener_id: Str) -> List<CuedTrial> {
@@ -60,4 +66,15 @@ pub fn Listener.trials(self, state: State) -> List<BlindTrial> {
     trial = contents(stored, @reader)
     sheet.blind(number, @round.plan.clips[trial.clip].name, trial)
   })
+}
+
+// Saves the scores for one trial, in place of any that the listener gave before.
+pub fn Listener.rate(self, edit state: State, number: Int, scores: Map<Text, Score>) -> BlindTrial {
+  key = (@round_id, @id, number)
+  stored = error.found(state.trials.get(key))
+  @round.status.must_be(:open)
+  rated = contents(stored, @reader).with_scores(scores)
+    else fail error.bad_request("give one score for each of the trial's codes", code: "wrong_codes")
+  state.trials.put(key, Private(stored.owner, rated))
+  sheet.blind(number, @round.plan.clips[rated.clip].name, rated)
 }

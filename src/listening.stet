@@ -1,15 +1,17 @@
 // The listener's routes.
 import json { Json }
-import server/http { Request, SignedIn }
+import server/http { Request, Response, SignedIn }
 import server/verbs { Verbs }
 import ./access
 import ./paging { PageWanted, RoundList, RoundSummary }
+import ./plan { Score }
 import ./sheet { BlindTrial }
 import ./state { database, Status }
 
 pub fn add_routes(edit router: http.Router<Text>) {
   router.read("GET /listening", list)
   router.read("GET /listening/:id", show)
+  router.write("PUT /listening/:id/trials/:number", rate)
 }
 
 fn list(caller: SignedIn<Text>, request: Request, wanted: PageWanted) -> RoundList {
@@ -35,5 +37,20 @@ fn show(caller: SignedIn<Text>, request: Request, id: Str) -> SheetReply {
       status: listener.status(),
       trials: listener.trials(state),
     }
+  })
+}
+
+data NewScores is Json { scores: Map<Text, Score> }
+
+fn rate(
+  caller: SignedIn<Text>,
+  request: Request,
+  id: Str,
+  number: Int,
+  new: NewScores,
+) -> Response {
+  database.write(request, caller, (state, tx) => {
+    listener = access.listener(state, tx.user_id, id)
+    http.json_of(200, listener.rate(edit state, number, new.scores))
   })
 }

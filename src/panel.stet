@@ -17,7 +17,7 @@ pub fn add_routes(edit router: http.Router<Text>) {
 
 // The name that the listener signed up with.
 data NewListener is Json { name: Text }
-data ListenerReply is Json { id: Text, name: Text }
+data ListenerReply is Json { id: Text, name: Text, trials_rated: Int }
 
 fn enroll(caller: SignedIn<Text>, request: Request, id: Str, new: NewListener) -> Response {
   database.write(request, caller, (state, tx) => {
@@ -38,7 +38,7 @@ fn enroll(caller: SignedIn<Text>, request: Request, id: Str, new: NewListener) -
       state.trials.insert((id, member.id, at + 1), Private(tx.user_id, dealt))
     }
 
-    Created(ListenerReply { id: member.id, name: member.name }).respond()
+    Created(ListenerReply { id: member.id, name: member.name, trials_rated: 0 }).respond()
   })
 }
 
@@ -46,11 +46,12 @@ data PanelReply is Json { listeners: List<ListenerReply> }
 
 fn list(caller: SignedIn<Text>, request: Request, id: Str) -> PanelReply {
   database.read(request, state => {
-    seats = access.engineer(state, caller.id, id).seats(state)
+    engineer = access.engineer(state, caller.id, id)
     PanelReply {
-      listeners: seats.map(((listener_id, seat)) => ListenerReply {
+      listeners: engineer.seats(state).map(((listener_id, seat)) => ListenerReply {
         id: listener_id,
         name: seat.name,
+        trials_rated: engineer.trials_rated(state, listener_id),
       }),
     }
   })

@@ -45,3 +45,12 @@ pub fn cue_sheet(engineer: TestClient, id: Str, name: Str) -> List<CuedTrial> {
 }
 
 pub fn version_name(cue: Cue) -> Text { cue.method else cue.role.name }
+
+// `ear` is given the names of a clip and a version, and returns a score.
+pub fn rate(listener: TestClient, id: Str, trial: CuedTrial, ear: fn(Str, Str) -> Int) -> Reply {
+  scores = Map.of(trial.cues, cue => (cue.code, ear(trial.clip, version_name(cue))))
+  listener.put(
+    "/listening/{id}/trials/{trial.number}",
+    json.object().put("scores", scores).finish(),
+  )
+}

@@ -1,21 +1,23 @@
 // The two views of a trial. The listener's has the codes alone, and the engineer's says what to
 // play under each.
 import json { Json }
-import ./plan { Plan }
+import ./plan { Plan, Score }
 import ./trial { Trial, Version }
 
 // Trials are numbered from 1, in the order that they were dealt.
-pub data BlindTrial is Json { number: Int, clip: Text, codes: List<Text> }
+// `scores` has the listener's own, in the order of `codes`.
+pub data BlindTrial { number: Int, clip: Text, codes: List<Text>, scores: List<Score>? }
+pub BlindTrial is Json { writes_null = true }
 
 pub fn blind(number: Int, clip_name: Str, trial: Trial) -> BlindTrial {
-  claim result.codes == trial.codes
+  claim result.codes == trial.codes and result.scores == trial.scores
 
-  BlindTrial { number, clip: clip_name, codes: trial.codes }
+  BlindTrial { number, clip: clip_name, codes: trial.codes, scores: trial.scores }
 }
 
 // A trial looks the same whichever versions are behind its codes.
 pub proof fn versions_are_hidden(number: Int, clip_name: Str, one: Trial, other: Trial) {
-  require one.codes == other.codes
+  require one.codes == other.codes and one.scores == other.scores
 
   claim blind(number, clip_name, one) == blind(number, clip_name, other)
 }
@@ -40,4 +42,11 @@ fn cue(plan: Plan, code: Str, version: Version) -> Cue {
     :degraded => Cue { code, role: :degraded }
     :method(at) => Cue { code, role: :method, method: plan.methods[at] }
   }
+}
+
+// A cue sheet looks the same whatever the listener has scored.
+pub proof fn scores_are_hidden(number: Int, plan: Plan, one: Trial, other: Trial) {
+  require one.is_dealt_like(other)
+
+  claim cued(number, plan, one) == cued(number, plan, other)
 }

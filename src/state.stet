@@ -85,10 +85,20 @@ pub State is saved_state.Stored {
       stored = later else return false
       reader = private_rows.read_as(stored.owner)
       plan = before.open_plan(round_id, reader) else return false
-      earlier is none and stored.owner == tx.user_id and contents(stored, reader).fits(plan)
+      trial = contents(stored, reader)
+      dealt = earlier else return stored.owner == tx.user_id and trial.fits(plan)
+      dealt.owner == stored.owner and trial.is_dealt_like(contents(dealt, reader))
     })
 
     tx.guard_rule("a trial is dealt from its round's plan, and stays as dealt", trials_are_fair)
+
+    only_own_scores = trials.all_changes(before.trials, ((_, listener_id, _), earlier, later) => {
+      stored = later else return false
+      is_rated = contents(stored, private_rows.read_as(stored.owner)).scores is not none
+      if earlier is none { not is_rated } else { is_rated and listener_id == tx.user_id }
+    })
+
+    tx.guard_rule("only its listener can score a trial, and nobody can clear it", only_own_scores)
 
     has_room =
       seats.all_changes(before.seats, ((round_id, _), _, _) => seats.count_under(round_id) <= 200)

@@ -1,6 +1,6 @@
 // These tests break each rule in `State.rules` on purpose. The routes never do, so nothing else
 // would notice if a rule were weakened or removed.
-import ./plan { Clip, Limits }
+import ./plan { Clip, Limits, Score }
 
 fn is_allowed(before: State, user_id: Str, make_edit: fn(edit State)) -> Bool {
   var after = copy before, tx = saved_state.fake_tx(user_id, Moment.epoch())
@@ -96,6 +96,29 @@ test "a trial is dealt from its round's plan, and stays as dealt" {
   expect not is_allowed(empty, "ann", state => state.put_trial(fair))
   expect not is_allowed(dealt, each("eve", "ann"), state => state.put_trial(fair))
   expect not is_allowed(dealt, each("eve", "ann"), state => state.trials.remove(("r", "ann", 1)))
+}
+
+fn rated(trial: Trial, score: Score) -> Trial {
+  trial.with_scores(Map.of(trial.codes, code => (code, score))) else panic("every code is scored")
+}
+
+test "only its listener can score a trial, while the round is open, and nobody can clear it" {
+  (status, user_id) = (each(Status.all), each("ann", "bo", "eve"))
+  dealt = dealt_from(small_plan())
+  var before = with_round(status)
+  expect not is_allowed(before, user_id, state => state.put_trial(rated(dealt, 50)))
+
+  before.put_trial(dealt)
+  expect is_allowed(before, user_id, state => state.put_trial(rated(dealt, 50)))
+    == (user_id == "ann" and status == :open)
+  expect not is_allowed(
+    before,
+    user_id,
+    state => state.put_trial(rated(dealt_from(small_plan()), 50)),
+  )
+
+  before.put_trial(rated(dealt, 50))
+  expect not is_allowed(before, user_id, state => state.put_trial(dealt))
 }
 
 test "a round has at most 200 listeners" {

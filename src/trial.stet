@@ -1,18 +1,20 @@
 // A trial is every version of one clip, in a shuffled order and under random codes.
 import server/store
-import ./plan { Plan }
+import ./plan { Plan, Score }
 
 // A method is known by its position in the plan, as a clip is.
 pub type Version = original | degraded | method(Size)
 
-// `codes` and `versions` are both in the order that the listener is given.
+// `codes`, `versions` and `scores` are all in the order that the listener is given.
 pub type Trial {
   pub readonly clip: Size,
   pub readonly codes: List<Text>,
   pub readonly versions: List<Version>,
+  pub readonly scores: List<Score>? = none,
 }
   claim has_each_once(@versions)
   claim @codes.size == @versions.size and are_distinct(@codes)
+  claim if @scores is some(scores) { scores.size == @codes.size }
 
 pub Trial is store.Row
 pub Trial is Equal
@@ -33,6 +35,26 @@ fn are_distinct(codes: [Text]) -> Bool {
 
 pub fn Trial.fits(self, plan: Plan) -> Bool {
   @clip < plan.clips.size and @versions.size == plan.methods.size + 2
+}
+
+pub fn Trial.is_dealt_like(self, other: Trial) -> Bool {
+  @clip == other.clip and @codes == other.codes and @versions == other.versions
+}
+
+// Returns none unless there's a score for each of this trial's codes, and for no other.
+pub fn Trial.with_scores(self, by_code: Map<Text, Score>) -> Trial? {
+  claim (result is not none)
+    == (by_code.size == @codes.size and @codes.all(code => by_code.has(code)))
+  claim if result is some(rated) {
+    rated.is_dealt_like(self)
+      and rated.scores is some(scores)
+      and every at, code in @codes { by_code.get(code) == scores[at] }
+  }
+
+  if by_code.size != @codes.size { return none }
+  var scores = List<Score>()
+  for code in @codes { scores.push(try by_code.get(code)) }
+  Trial { ..self, scores }
 }
 
 // Makes one listener's trials: one for each clip, in an order of their own.
