@@ -1,6 +1,7 @@
 // A trial is every version of one clip, in a shuffled order and under random codes.
 import server/store
 import ./plan { Plan, Score }
+import ./screening { Controls }
 
 // A method is known by its position in the plan, as a clip is.
 pub type Version = original | degraded | method(Size)
@@ -55,6 +56,54 @@ pub fn Trial.with_scores(self, by_code: Map<Text, Score>) -> Trial? {
   var scores = List<Score>()
   for code in @codes { scores.push(try by_code.get(code)) }
   Trial { ..self, scores }
+}
+
+// A trial's scores with the codes taken off. `methods` is in the plan's order.
+pub data Rating { clip: Size, controls: Controls, methods: List<Score> }
+
+spec fn Rating.gives(self, version: Version, score: Int) -> Bool {
+  match version {
+    :original => @controls.original == score
+    :degraded => @controls.degraded == score
+    :method(at) => if at < @methods.size { @methods[at] == score } else { true }
+  }
+}
+
+// Returns none if the listener hasn't scored this trial.
+pub fn Trial.rating(self) -> Rating? {
+  claim (result is none) == (@scores is none)
+  claim if result is some(rating) and @scores is some(scores) {
+    rating.clip == @clip
+      and rating.methods.size == @versions.size - 2
+      and every at, version in @versions { rating.gives(version, scores[at]) }
+  }
+
+  scores = try @scores
+  var methods = List<Score>()
+  for method in 0..@versions.size - 2 {
+    invariant methods.size == method
+    invariant every at, version in @versions {
+      if version is :method(done) and done < method { methods[done] == scores[at] }
+    }
+
+    methods.push(scores[@place_of(:method(method))])
+  }
+
+  Rating {
+    clip: @clip,
+    controls: Controls {
+      original: scores[@place_of(:original)],
+      degraded: scores[@place_of(:degraded)],
+    },
+    methods,
+  }
+}
+
+fn Trial.place_of(self, version: Version) -> Size {
+  proved require @versions.count(other => other == version) == 1
+  claim every at, other in @versions { (other == version) == (at == result) }
+
+  @versions.find(version) else panic("a trial has every version")
 }
 
 // Makes one listener's trials: one for each clip, in an order of their own.

@@ -48,3 +48,20 @@ test "sorting the codes doesn't find a control" {
 
   expect counts.size == 4 and counts.all((_, count) => 130 < count < 270)
 }
+
+test "each score goes back to the version that was behind its code" {
+  trial = deal(plan_with(3, 1))[0]
+  expect trial.rating() is none
+
+  var by_code = Map<Text, Score>()
+  for at, version in reverse trial.versions {
+    by_code[trial.codes[at]] = match version {
+      :original => 100
+      :degraded => 5
+      :method(method) => 60 + method
+    }
+  }
+
+  expect trial.with_scores(by_code)?.rating()
+    == Rating { clip: 0, controls: Controls { original: 100, degraded: 5 }, methods: [60, 61, 62] }
+}
