@@ -1,0 +1,78 @@
+// How far apart two methods are, how sure that is, and whether one may be called better.
+import json { Json }
+import math
+import server/store
+import ./student
+
+pub const confidence_percent = 95
+
+pub type Points = Decimal(2)
+pub data Range { low: Points, high: Points } where low <= high
+pub type Verdict = first_better | second_better | undecided
+
+// The first method's score minus the second's. A mean takes one listener, and a range takes two.
+pub type Difference {
+  pub readonly listeners: Size,
+  pub readonly mean: Points?,
+  pub readonly range: Range?,
+  pub readonly verdict: Verdict,
+}
+  claim (@verdict == :first_better) == (@range is some(range) and range.low > 0)
+  claim (@verdict == :second_better) == (@range is some(range) and range.high < 0)
+  claim if @range is some(range) and range.low <= 0 <= range.high { @verdict == :undecided }
+
+pub Difference is store.Row
+pub Difference is Json { writes_null = true }
+pub Difference is Equal
+
+// Holds the critical value for each number of listeners, from two up.
+pub type Estimator { critical_values: List<F64> }
+
+// The more pairs there are, the likelier that one stands out by chance. So the risk is shared out
+// between them (Bonferroni's correction), and all of their ranges hold together at the stated
+// confidence.
+pub fn Estimator.new(most_listeners: Size, pairs: Int) -> Estimator {
+  require pairs >= 1
+
+  risk = F64(100 - confidence_percent) / 100 / F64(pairs)
+  var critical_values = List<F64>()
+  for degrees in 1..most_listeners { critical_values.push(student.critical_value(degrees, risk)) }
+  Estimator { critical_values }
+}
+
+// Takes one difference for each listener, since a listener's trials aren't independent of each
+// other.
+pub fn Estimator.estimate(self, differences: [F64]) -> Difference {
+  claim result.listeners == differences.size
+  claim (result.range is none) == (differences.size < 2)
+
+  listeners = differences.size
+  if listeners == 0 {
+    return Difference { listeners, mean: none, range: none, verdict: :undecided }
+  }
+
+  mean = math.sum(differences) / F64(listeners)
+  range: Range? = if listeners == 1 { none } else { @range_around(mean, differences) }
+  Difference { listeners, mean: to_points(mean, :half_even), range, verdict: verdict_for(range) }
+}
+
+fn Estimator.range_around(self, mean: F64, differences: [F64]) -> Range {
+  count = F64(differences.size)
+  variance = math.sum_of(differences, difference => (difference - mean).powi(2)) / (count - 1)
+  margin = @critical_values[differences.size - 2] * (variance / count).sqrt()
+
+  // Rounding outward can't take zero out of a range.
+  Range { low: to_points(mean - margin, :floor), high: to_points(mean + margin, :ceiling) }
+}
+
+// This goes by the range as it's published, so that the two can't seem to disagree.
+fn verdict_for(range: Range?) -> Verdict {
+  Range { low, high } = range else return :undecided
+  if low > 0 { return :first_better }
+  if high < 0 { return :second_better }
+  :undecided
+}
+
+fn to_points(value: F64, rounding: Round) -> Points {
+  Points.from_float(value, rounding) else panic("scores are at most 100 apart")
+}

@@ -1,0 +1,47 @@
+import random
+
+fn estimate(differences: [F64], pairs: Int = 1) -> Difference {
+  Estimator(differences.size, pairs).estimate(differences)
+}
+
+// The extra hours of sleep in Student's paper of 1908, whose range is 0.7001 to 2.4599.
+test "the range matches the textbook's paired t interval" {
+  found = estimate([1.2, 2.4, 1.3, 1.3, 0.0, 1.0, 1.8, 0.8, 4.6, 1.4])
+  expect json.encode(found)
+    == `{"listeners":10,"mean":1.58,"range":{"low":0.70,"high":2.46},"verdict":"first_better"}`
+}
+
+test "fewer than two listeners decide nothing" {
+  expect json.encode(estimate([]))
+    == `{"listeners":0,"mean":null,"range":null,"verdict":"undecided"}`
+  expect json.encode(estimate([90.0]))
+    == `{"listeners":1,"mean":90.00,"range":null,"verdict":"undecided"}`
+}
+
+test "a range that touches zero decides nothing" {
+  for differences in [[0.0, 0.0], [0.001, 0.001], [-0.001, -0.001], [100.0, -100.0]] {
+    expect estimate(differences, pairs: each(1, 45)).verdict == :undecided
+  }
+
+  expect estimate([0.01, 0.01]).verdict == :first_better
+  expect estimate([-0.01, -0.01]).verdict == :second_better
+}
+
+test "a lead that's enough for one pair may not be when there are three" {
+  differences = [2.0, 4.0, 6.0, 8.0, 14.0]
+  expect estimate(differences, pairs: 1).verdict == :first_better
+  expect estimate(differences, pairs: 3).verdict == :undecided
+}
+
+// The count should be about 200, give or take 14.
+test "of two methods that are equally good, one is declared better 5% of the time" {
+  listeners = each(2, 5, 20)
+  estimator = Estimator(20, pairs: 1)
+  var rng = random.new(1), declared = 0
+  for _ in 0..4_000 {
+    found = estimator.estimate(List.filled_by(listeners, _ => 10 * rng.normal()))
+    if found.verdict != :undecided { declared += 1 }
+  }
+
+  expect 155 < declared < 245
+}
