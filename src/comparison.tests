@@ -1,0 +1,109 @@
+import random
+import ./plan { Clip, Name, Score }
+import ./screening { Controls }
+
+fn plan_of(methods: List<Name>, materials: List<Text>) -> Plan {
+  clips = List.filled_by(materials.size, at => Clip { name: "clip {at}", material: materials[at] })
+  Plan { title: "Stretch", methods, clips }
+}
+
+fn rating(clip: Size, methods: List<Score>) -> Rating {
+  Rating { clip, controls: Controls { original: 100, degraded: 0 }, methods }
+}
+
+// Compares two methods. Each listener has the first one's lead on each clip.
+fn compare_leads(materials: List<Text>, leads: List<List<Int>>) -> Comparison {
+  panel = leads.map(row => List.filled_by(row.size, clip => rating(clip, [50 + row[clip], 50])))
+  compare(plan_of(["a", "b"], materials), panel)[0]
+}
+
+test "a steady lead shows through listeners who use different parts of the scale" {
+  panel: List<List<Rating>> = [[rating(0, [15, 10])], [rating(0, [56, 50])], [rating(0, [97, 90])]]
+  overall = compare(plan_of(["a", "b"], ["voice"]), panel)[0].overall
+  expect overall.mean == 6 and overall.verdict == :first_better
+}
+
+test "each listener counts once, however many trials they rated" {
+  found = compare_leads(["voice", "voice", "drums"], [[10, 10, 10], [40], []])
+  expect found.overall.listeners == 2 and found.overall.mean == 25
+  expect found.materials.map(on => Int(on.difference.listeners)) == [2, 1]
+}
+
+test "a material whose winner is the overall loser is named, however it's spelled" {
+  found = compare_leads(
+    ["voice", "strings", "Drums", "drums"],
+    [[30, 40, -10, -12], [32, 38, -11, -9], [29, 41, -12, -12]],
+  )
+  expect found.overall.verdict == :first_better and found.reverses_on == ["Drums"]
+  expect found.materials.map(on => on.material) == ["voice", "strings", "Drums"]
+}
+
+test "a material that only leans the other way isn't named" {
+  found = compare_leads(["voice", "drums"], [[40, -8], [36, 2], [41, -6]])
+  expect found.overall.verdict == :first_better and found.materials[1].difference.mean == -4
+  expect found.reverses_on.is_empty()
+}
+
+test "materials that cancel out are both named, and one that stands alone isn't" {
+  split = compare_leads(["voice", "drums", "organ"], [[20, -21, 3], [22, -20, -4], [21, -22, 0]])
+  expect split.overall.verdict == :undecided and split.reverses_on == ["voice", "drums"]
+
+  alone = compare_leads(["voice", "drums"], [[40, -21], [-30, -20], [5, -22]])
+  expect alone.overall.verdict == :undecided and alone.reverses_on.is_empty()
+}
+
+test "a method is best only if it beats every other" {
+  plan = plan_of(["a", "b", "c"], ["voice"])
+  clear: List<List<Rating>> = [
+    [rating(0, [20, 80, 25])],
+    [rating(0, [30, 91, 22])],
+    [rating(0, [25, 85, 24])],
+  ]
+  expect best(plan, compare(plan, clear)) == "b"
+
+  close: List<List<Rating>> = [
+    [rating(0, [20, 80, 85])],
+    [rating(0, [30, 91, 82])],
+    [rating(0, [25, 85, 84])],
+  ]
+  expect best(plan, compare(plan, close)) is none
+  expect best(plan, compare(plan, [])) is none
+}
+
+// This works out each difference on its own, a trial at a time.
+fn plain_difference(
+  panel: [List<Rating>],
+  first: Int,
+  second: Int,
+  is_wanted: fn(Int) -> Bool,
+) -> Difference {
+  var means = List<F64>()
+  for ratings in panel {
+    leads =
+      ratings.filter(it => is_wanted(it.clip)).map(it => it.methods[first] - it.methods[second])
+    if not leads.is_empty() { means.push(F64(leads.sum()) / F64(leads.size)) }
+  }
+
+  Estimator(means.size, pairs: 6).estimate(means)
+}
+
+test "every pair and material matches a plain calculation" (seed: u32) {
+  var rng = random.new(seed), panel = List<List<Rating>>()
+  plan = plan_of(["a", "b", "c", "d"], List.filled_by(5, _ => "material {rng.below(3)}"))
+  for _ in 0..rng.below(7) {
+    clips = rng.sample([0, 1, 2, 3, 4], rng.below(6))
+    panel.push(
+      clips.map(clip => rating(clip, List.filled_by(4, at => Score(20 * at + rng.below(41)))))
+    )
+  }
+
+  found = compare(plan, panel)
+  expect found.map(pair => pair.first + pair.second) == ["ab", "ac", "ad", "bc", "bd", "cd"]
+  for at, (first, second) in [(0, 1), (0, 2), (0, 3), (1, 2), (1, 3), (2, 3)] {
+    expect found[at].overall == plain_difference(panel, first, second, _ => true)
+    for on in found[at].materials {
+      expect on.difference
+        == plain_difference(panel, first, second, clip => plan.clips[clip].material == on.material)
+    }
+  }
+}
