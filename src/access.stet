@@ -2,6 +2,7 @@
 import error
 import server/private_rows { Private, Reader }
 import ./plan { Score }
+import ./report { Report, Submission }
 import ./sheet { BlindTrial, CuedTrial }
 import ./state { contents, Round, Seat, State, Status }
 
@@ -38,6 +39,26 @@ pub fn Engineer.cue_sheet(self, state: State, listener_id: Str) -> List<CuedTria
   if not state.seats.has((@round_id, listener_id)) { fail error.not_found() }
   rows = state.trials.all().under((@round_id, listener_id)).to_list()
   rows.map((((_, _, number), stored)) => sheet.cued(number, @round.plan, contents(stored, @reader)))
+}
+
+// This is the engineer's only way to the scores. An engineer who could watch them come in could
+// close the round at a lucky moment.
+pub fn Engineer.submissions(self, state: State) -> List<Submission> {
+  claim succeeds == (@round.status == :closed)
+
+  @round.status.must_be(:closed)
+  @seats(state).map(((listener_id, seat)) => {
+    rows = state.trials.all().under((@round_id, listener_id)).values()
+    Submission {
+      name: seat.name,
+      ratings: rows.filter_map(stored => contents(stored, @reader).rating()),
+    }
+  })
+}
+
+pub fn Engineer.report(self, state: State) -> Report {
+  @round.status.must_be(:closed)
+  contents(state.reports.get(@round_id) else panic("a closed round has a report"), @reader)
 }
 
 // Shows that the caller is enrolled in this round. Its fields are private, so a listener's routes

@@ -3,7 +3,8 @@ import json
 import tasks
 import server/access_test { Customer }
 import server/request_search
-import server/scenarios { anonymous }
+import server/scenarios { anonymous, kill, start }
+import server/two_worlds
 import ./sheet { CuedTrial }
 import ./scenes {
   cue_sheet, draft_round, enroll, new_listener, open_round, rate, sample_plan, sign_up,
@@ -196,21 +197,133 @@ test "whatever fails, scores that were acknowledged are kept" {
   })
 }
 
-// The next two tests find each route by themselves, and copy the requests that are sent here.
+// To an attentive listener, the vocoder is well ahead except on drums.
+fn attentive_score(clip: Str, version: Str, quirk: Int) -> Int {
+  match version {
+    "original" => 100
+    "degraded" => 15
+    "wsola" => 50
+    else => quirk + if clip == "snare" { 30 } else { 80 }
+  }
+}
+
+test "the report sets aside a careless listener, picks the best method and names the drums" {
+  with_server(() => {
+    eve = sign_up("eve")
+    id = open_round(eve)
+    for quirk, name in ["ann", "bo", "cy"] {
+      listener = new_listener(eve, id, name)
+      for trial in cue_sheet(eve, id, name) {
+        _ = rate(listener, id, trial, (clip, version) => attentive_score(clip, version, quirk))
+      }
+    }
+
+    (careless, _) = (new_listener(eve, id, "dee"), new_listener(eve, id, "absent"))
+    for trial in cue_sheet(eve, id, "dee") {
+      _ = rate(careless, id, trial, (_, version) => if version == "wsola" { 100 } else { 60 })
+    }
+
+    expect eve.get("/rounds/{id}/report").text_at("error") == "round_is_open"
+    expect eve.post("/rounds/{id}/close", "").text_at("status") == "closed"
+    report = eve.get("/rounds/{id}/report")
+    expect report.text_at("best") == "vocoder"
+    expect report.json_at("comparisons.0.overall")
+      == `{"listeners":3,"mean":14.33,"range":{"low":11.84,"high":16.82},"verdict":"first_better"}`
+    expect report.json_at("comparisons.0.reverses_on") == `["drums"]`
+    expect List.filled_by(5, at => report.json_at("listeners.{at}.screening.set_aside"))
+      == ["false", "false", "false", "true", "false"]
+    expect careless.get("/rounds/{id}/report").status() == 404
+
+    kill()
+    start([])
+    expect eve.get("/rounds/{id}/report").body == report.body
+  })
+}
+
+test "only an open round can close, and nothing changes afterward" {
+  with_server(() => {
+    eve = sign_up("eve")
+    expect eve.post("/rounds/{draft_round(eve)}/close", "").status() == 409
+
+    id = open_round(eve)
+    (ann, _) = (new_listener(eve, id, "ann"), sign_up("bo"))
+    expect ann.post("/rounds/{id}/close", "").status() == 404
+    expect eve.post("/rounds/{id}/close", "").status() == 200
+    refusals = [
+      rate(ann, id, cue_sheet(eve, id, "ann")[0], (_, _) => 50),
+      enroll(eve, id, "bo"),
+      eve.post("/rounds/{id}/open", ""),
+      eve.post("/rounds/{id}/close", ""),
+      eve.put("/rounds/{id}", sample_plan),
+      eve.delete("/rounds/{id}"),
+    ]
+    for reply in refusals { expect reply.text_at("error") == "round_is_closed" }
+    expect eve.get("/rounds/{id}/report").json_at("best") == "null"
+  })
+}
+
+// With `only: []` there are no faults, and just the order of the server's tasks changes.
+test "scores that race with the closing are in the report exactly if they were accepted" {
+  with_server(() => {
+    eve = sign_up("eve")
+    id = open_round(eve)
+    names = ["ann", "bo"]
+    listeners = names.map(name => (new_listener(eve, id, name), cue_sheet(eve, id, name)[0]))
+    replies = simulate(only: [], () => tasks.map_index(3, at => {
+      (listener, trial) = listeners.get(at) else return eve.post("/rounds/{id}/close", "")
+      rate(listener, id, trial, (_, _) => 50)
+    }))
+
+    report = eve.get("/rounds/{id}/report")
+    for at in 0..2 {
+      counted = report.int_at("listeners.{at}.screening.trials_rated")
+      expect (replies[at].status(), counted) is (200, 1) | (409, 0)
+    }
+  })
+}
+
+// This runs in two worlds, which differ only in Ann's scores, and tries every route in both,
+// apart from the closing, which is meant to tell the engineer.
+test "before the closing, nobody else can tell what a listener scored" {
+  set_time_limit(5m)
+  two_worlds.run(with_server, except: ["POST /rounds/:id/close"], worlds => {
+    eve = sign_up("eve")
+    id = open_round(eve)
+    (ann, bo) = (new_listener(eve, id, "ann"), new_listener(eve, id, "bo"))
+    trial = cue_sheet(eve, id, "ann")[0]
+    _ = worlds.secretly_either(
+      owner: ann,
+      outsiders: [eve, bo, anonymous()],
+      () => rate(ann, id, trial, (_, _) => 20),
+      () => rate(ann, id, trial, (_, _) => 95),
+    )
+
+    for outsider in [eve, bo, anonymous()] { _ = outsider.put("/rounds/{id}", sample_plan) }
+  })
+}
+
+// The next two tests find each route by themselves, and copy the requests that are sent here. The
+// team has a draft, an open round and a closed one.
 fn set_up_team(name: Str) -> Customer {
-  engineer = sign_up(name)
+  (engineer, listener) = (sign_up(name), sign_up("{name}-listener"))
   limits = `{"original_at_least": 80, "degraded_at_most": 40, "max_missed_percent": 20}`
   plan = sample_plan
     .replace("Stretch", "{name}'s test")
     .replace(`"clips"`, `"limits": ` + limits + `, "clips"`)
-  ids = List.filled_by(2, _ => engineer.post("/rounds", plan).text_at("id"))
+  ids = List.filled_by(3, _ => engineer.post("/rounds", plan).text_at("id"))
   expect engineer.put("/rounds/{ids[0]}", plan).status() == 200
-  expect engineer.post("/rounds/{ids[1]}/open", "").status() == 200
-  listener = new_listener(engineer, ids[1], "{name}-listener")
+
+  for id in ids[1..] {
+    expect engineer.post("/rounds/{id}/open", "").status() == 200
+    expect enroll(engineer, id, listener.name).status() == 201
+    expect listener.get("/listening/{id}").status() == 200
+    trial = cue_sheet(engineer, id, listener.name)[0]
+    expect rate(listener, id, trial, (_, _) => 50).status() == 200
+  }
+
   expect listener.get("/listening").status() == 200
-  expect listener.get("/listening/{ids[1]}").status() == 200
-  trial = cue_sheet(engineer, ids[1], listener.name)[0]
-  expect rate(listener, ids[1], trial, (_, _) => 50).status() == 200
+  expect engineer.post("/rounds/{ids[2]}/close", "").status() == 200
+  expect engineer.get("/rounds/{ids[2]}/report").status() == 200
   Customer { people: [engineer, listener], refused: [(listener, "/rounds/:id/*")] }
 }
 

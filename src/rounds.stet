@@ -1,4 +1,4 @@
-// The engineer's routes for planning a round.
+// The engineer's routes for a round, from its plan to its report.
 import error
 import json { Json }
 import server/http { Created, Reply, Request, Response, SignedIn }
@@ -7,6 +7,7 @@ import server/verbs { Verbs }
 import ./access
 import ./paging { PageWanted, RoundList, RoundSummary }
 import ./plan { Plan }
+import ./report { Report }
 import ./state { database, Round, Status }
 
 pub fn add_routes(edit router: http.Router<Text>) {
@@ -16,6 +17,8 @@ pub fn add_routes(edit router: http.Router<Text>) {
   router.write("PUT /rounds/:id", replace_plan)
   router.write("DELETE /rounds/:id", delete)
   router.write("POST /rounds/:id/open", open)
+  router.write("POST /rounds/:id/close", close)
+  router.read("GET /rounds/:id/report", show_report)
 }
 
 data RoundReply is Json { id: Text, status: Status, plan: Plan }
@@ -82,4 +85,23 @@ fn open(caller: SignedIn<Text>, request: Request, id: Str) -> Response {
     state.rounds.put(id, Private(tx.user_id, round))
     http.json_of(200, reply_for(id, round))
   })
+}
+
+// The report is made in the same change that closes the round, so it has every score that was
+// accepted.
+fn close(caller: SignedIn<Text>, request: Request, id: Str) -> Response {
+  database.write(request, caller, (state, tx) => {
+    running = access.engineer(state, tx.user_id, id).round
+    running.status.must_be(:open)
+    round = Round { ..running, status: :closed }
+    state.rounds.put(id, Private(tx.user_id, round))
+
+    submissions = access.engineer(state, tx.user_id, id).submissions(state)
+    state.reports.insert(id, Private(tx.user_id, report.analyze(round.plan, submissions)))
+    http.json_of(200, reply_for(id, round))
+  })
+}
+
+fn show_report(caller: SignedIn<Text>, request: Request, id: Str) -> Report {
+  database.read(request, state => access.engineer(state, caller.id, id).report(state))
 }

@@ -4,6 +4,7 @@ import server/private_rows { Private, Reader }
 import server/saved_state { Tx }
 import server/store
 import ./plan { Plan }
+import ./report { Report }
 import ./trial { Trial }
 
 pub type Status = draft | open | closed
@@ -44,6 +45,7 @@ pub type State {
   pub rounds: store.Table<Text, Private<Round>, store.InMemory, RoundIndexes> = store.Table(),
   pub seats: store.Table<SeatKey, Private<Seat>, store.InMemory, SeatIndexes> = store.Table(),
   pub trials: store.Table<TrialKey, Private<Trial>> = store.Table(),
+  pub reports: store.Table<Text, Private<Report>> = store.Table(),
 }
 
 pub State is store.Tables
@@ -54,7 +56,7 @@ pub State is saved_state.Stored {
   keeps_members = true
 
   fn rules(before: State, after: State, edit tx: Tx) {
-    State { rounds, seats, trials } = after
+    State { rounds, seats, trials, reports } = after
 
     only_own_rounds = rounds.all_old_rows(before.rounds, round => round.owner == tx.user_id)
       and rounds.all_new_values(before.rounds, round => round.owner, owner => owner == tx.user_id)
@@ -99,6 +101,16 @@ pub State is saved_state.Stored {
     })
 
     tx.guard_rule("only its listener can score a trial, and nobody can clear it", only_own_scores)
+
+    reports_are_final = reports.all_changes(before.reports, (round_id, earlier, later) => {
+      reader = private_rows.read_as(tx.user_id)
+      earlier is none
+        and later?.owner == tx.user_id
+        and before.open_plan(round_id, reader) is not none
+        and after.open_plan(round_id, reader) is none
+    })
+
+    tx.guard_rule("a report is made as its round closes, and never changes", reports_are_final)
 
     has_room =
       seats.all_changes(before.seats, ((round_id, _), _, _) => seats.count_under(round_id) <= 200)

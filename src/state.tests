@@ -121,6 +121,21 @@ test "only its listener can score a trial, while the round is open, and nobody c
   expect not is_allowed(before, user_id, state => state.put_trial(dealt))
 }
 
+test "a report is made as its round closes, and never changes" {
+  made = Private("eve", report.analyze(small_plan(), []))
+  (from, to) = (each(Status.all), each(Status.all))
+  expect is_allowed(with_round(from), "eve", state => {
+    state.put_round(to)
+    state.reports.put("r", made)
+  }) == (from == :open and to == :closed)
+
+  var closed = with_round(:closed)
+  closed.reports.put("r", made)
+  other = Private("eve", Report { ..report.analyze(small_plan(), []), best: "a" })
+  expect not is_allowed(closed, "eve", state => state.reports.put("r", other))
+  expect not is_allowed(closed, "eve", state => state.reports.remove("r"))
+}
+
 test "a round has at most 200 listeners" {
   expect is_allowed(with_round(:open), "eve", state => for i in 0..200 { state.put_seat("{i}") })
   expect not is_allowed(
