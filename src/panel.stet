@@ -3,11 +3,12 @@ import error
 import json { Json }
 import server/http { Created, Reply, Request, Response, SignedIn }
 import server/private_rows { Private }
+import server/store
 import server/verbs { Verbs }
 import ./access
 import ./sheet { CuedTrial }
-import ./state { database, Seat }
-import ./trial
+import ./state { database, Seat, SeatKey, TrialKey }
+import ./trial { Trial }
 
 pub fn add_routes(edit router: http.Router<Text>) {
   router.write("POST /rounds/:id/listeners", enroll)
@@ -34,12 +35,36 @@ fn enroll(caller: SignedIn<Text>, request: Request, id: Str, new: NewListener) -
     }
 
     state.seats.insert((id, member.id), Private(tx.user_id, Seat { name: member.name }))
-    for at, dealt in trial.deal(round.plan) {
-      state.trials.insert((id, member.id, at + 1), Private(tx.user_id, dealt))
-    }
-
+    add_trials(edit state.trials, tx.user_id, (id, member.id), trial.deal(round.plan))
     Created(ListenerReply { id: member.id, name: member.name, trials_rated: 0 }).respond()
   })
+}
+
+type TrialTable = store.Table<TrialKey, Private<Trial>>
+
+fn add_trials(edit rows: TrialTable, owner: Str, seat: SeatKey, dealt: [Trial]) {
+  // This tells the proof of `State.rules` that no row is touched but the new ones.
+  claim every key: TrialKey {
+    if key.0 == seat.0 and key.1 == seat.1 and 1 <= key.2 <= dealt.size {
+      (old rows).row(key) is none
+        and identical(rows.row(key), some(Private(owner, dealt[key.2 - 1])))
+    } else {
+      identical(rows.row(key), (old rows).row(key))
+    }
+  }
+
+  for at, new in dealt {
+    invariant every key: TrialKey {
+      if key.0 == seat.0 and key.1 == seat.1 and 1 <= key.2 <= at {
+        (old rows).row(key) is none
+          and identical(rows.row(key), some(Private(owner, dealt[key.2 - 1])))
+      } else {
+        identical(rows.row(key), (old rows).row(key))
+      }
+    }
+
+    rows.insert((seat.0, seat.1, at + 1), Private(owner, new))
+  }
 }
 
 data PanelReply is Json { listeners: List<ListenerReply> }

@@ -60,7 +60,8 @@ pub State is saved_state.Stored {
 
     only_own_rounds = rounds.all_old_rows(before.rounds, round => round.owner == tx.user_id)
       and rounds.all_new_values(before.rounds, round => round.owner, owner => owner == tx.user_id)
-    tx.guard_rule("only its engineer can change a round", only_own_rounds)
+    kept_only_own_rounds = tx.keeps_rule("only its engineer can change a round", only_own_rounds)
+    proved require kept_only_own_rounds
 
     rounds_move_forward = rounds.all_changes(before.rounds, (_, earlier, later) => {
       round_may_become(
@@ -69,19 +70,22 @@ pub State is saved_state.Stored {
       )
     })
 
-    tx.guard_rule(
+    kept_rounds_move_forward = tx.keeps_rule(
       "a round's plan is fixed once it opens, and it never reopens",
       rounds_move_forward,
     )
+    proved require kept_rounds_move_forward
 
-    seats_are_kept = seats.all_changes(before.seats, ((round_id, listener_id), earlier, later) => {
+    seats_are_final = seats.all_changes(before.seats, ((round_id, listener_id), earlier, later) => {
       earlier is none
         and later?.owner == tx.user_id
         and listener_id != tx.user_id
         and before.open_plan(round_id, private_rows.read_as(tx.user_id)) is not none
     })
 
-    tx.guard_rule("the engineer enrolls others in an open round, for good", seats_are_kept)
+    kept_seats_are_final =
+      tx.keeps_rule("the engineer enrolls others in an open round, for good", seats_are_final)
+    proved require kept_seats_are_final
 
     trials_are_fair = trials.all_changes(before.trials, ((round_id, _, _), earlier, later) => {
       stored = later else return false
@@ -92,7 +96,9 @@ pub State is saved_state.Stored {
       dealt.owner == stored.owner and trial.is_dealt_like(contents(dealt, reader))
     })
 
-    tx.guard_rule("a trial is dealt from its round's plan, and stays as dealt", trials_are_fair)
+    kept_trials_are_fair =
+      tx.keeps_rule("a trial is dealt from its round's plan, and stays as dealt", trials_are_fair)
+    proved require kept_trials_are_fair
 
     only_own_scores = trials.all_changes(before.trials, ((_, listener_id, _), earlier, later) => {
       stored = later else return false
@@ -100,7 +106,9 @@ pub State is saved_state.Stored {
       if earlier is none { not is_rated } else { is_rated and listener_id == tx.user_id }
     })
 
-    tx.guard_rule("only its listener can score a trial, and nobody can clear it", only_own_scores)
+    kept_only_own_scores =
+      tx.keeps_rule("only its listener can score a trial, and nobody can clear it", only_own_scores)
+    proved require kept_only_own_scores
 
     reports_are_final = reports.all_changes(before.reports, (round_id, earlier, later) => {
       reader = private_rows.read_as(tx.user_id)
@@ -110,7 +118,9 @@ pub State is saved_state.Stored {
         and after.open_plan(round_id, reader) is none
     })
 
-    tx.guard_rule("a report is made as its round closes, and never changes", reports_are_final)
+    kept_reports_are_final =
+      tx.keeps_rule("a report is made as its round closes, and never changes", reports_are_final)
+    proved require kept_reports_are_final
 
     has_room =
       seats.all_changes(before.seats, ((round_id, _), _, _) => seats.count_under(round_id) <= 200)

@@ -109,7 +109,7 @@ fn Trial.place_of(self, version: Version) -> Size {
 // Makes one listener's trials: one for each clip, in an order of their own.
 pub fn deal(plan: Plan) -> List<Trial> {
   claim result.size == plan.clips.size
-  claim every trial in result { trial.fits(plan) }
+  claim every trial in result { trial.fits(plan) and trial.scores is none }
   claim is_permutation(result.map(trial => trial.clip), range_list(0, plan.clips.size))
 
   var clips = List.filled_by(plan.clips.size, clip => clip), trials = List<Trial>()
@@ -120,6 +120,7 @@ pub fn deal(plan: Plan) -> List<Trial> {
 
 fn deal_trial(plan: Plan, clip: Size) -> Trial {
   claim result.clip == clip and result.versions.size == plan.methods.size + 2
+  claim result.scores is none
 
   var versions: List<Version> = [:original, :degraded]
   for at in 0..plan.methods.size { versions.push(:method(at)) }
