@@ -17,8 +17,10 @@ pub fn add_routes(edit router: http.Router<Text>) {
   router.write("PUT /rounds/:id", replace_plan)
   router.write("DELETE /rounds/:id", delete)
   router.write("POST /rounds/:id/open", open)
-  router.write("POST /rounds/:id/close", close)
   router.read("GET /rounds/:id/report", show_report)
+
+  // The largest round takes about 120 ms to close, which is too near the usual limit.
+  router.with(http.Options { cpu: 1s }, group => group.write("POST /rounds/:id/close", close))
 }
 
 data RoundReply is Json { id: Text, status: Status, plan: Plan }

@@ -1,0 +1,103 @@
+// Runs the largest round that the limits allow through the built server: 10 methods, 100 clips of
+// different materials, the longest names, and 200 listeners who rate everything at the same time.
+import error
+import exec
+import json { Json }
+import settings
+import tasks
+import web
+import /src/plan { Clip, max_clips, max_methods, Name, Plan }
+import /src/sheet { Cue, CuedTrial }
+
+const listeners = 200
+
+data Login is Json { name: Text, password: Text }
+data Joined is Json { token: Text }
+data Made is Json { id: Text }
+data CueSheet is Json { trials: List<CuedTrial> }
+
+// Starts the server, and waits until it says that it's ready.
+fn start() -> exec.Child {
+  program = settings.program("PROGRAM") else panic("PROGRAM isn't set")
+  options = exec.Start { output: :pipe, error: :inherit, overrides: exec.any_environment() }
+  :started(server) = exec.start(program, options) else panic("the server didn't start")
+  if Exec.stream(server, :output)?.next() is none { panic("the server didn't start") }
+  server
+}
+
+fn sign_up(url: Url, name: Str) -> web.Client {
+  guest = web.Client { site: web.site(url) }
+  joined =
+    guest.post_json<Joined>("/join", json.encode(Login { name, password: "a long password" }))
+  web.Client { site: web.site(url), auth: web.bearer_from_secret(joined.token, url) }
+}
+
+fn long_name(number: Int) -> Name { number.zero_pad(2) + "🥁".repeat(78) }
+
+// Each method is 5 points ahead of the one before, except on the first clip, where it's 5 behind.
+// Every tenth listener can't find the original.
+fn score(listener: Int, clip: Str, cue: Cue) -> Int {
+  method = cue.method else return if cue.role == :original and listener % 10 != 0 { 100 } else { 5 }
+  rank = method[..2].to_int() else panic("a name starts with its number")
+  20 + listener % 30 + 5 * if clip == long_name(0) { 9 - rank } else { rank }
+}
+
+fn listen(url: Url, engineer: web.Client, id: Str, number: Int) {
+  name = "listener{number}"
+  listener = sign_up(url, name)
+  seat =
+    engineer.post_json<Made>("/rounds/{id}/listeners", json.object().put("name", name).finish())
+  for trial in engineer.get_json<CueSheet>("/rounds/{id}/listeners/{seat.id}/cues").trials {
+    scores = Map.of(trial.cues, cue => (cue.code, score(number, trial.clip, cue)))
+    body = json.object().put("scores", scores).finish()
+    _ = listener.request("/listening/{id}/trials/{trial.number}", web.Request {
+      method: "PUT",
+      body: :json(body),
+    })
+  }
+
+  _ = listener.get("/listening/{id}")
+}
+
+fn check_report(report: json.Node) {
+  if report.at("best").text() != long_name(9) { panic("the wrong method is best") }
+  if report.at("comparisons").items().count() != 45 { panic("a pair is missing") }
+  for pair in report.at("comparisons").items() {
+    if pair.at("overall").at("listeners").int() != 180 { panic("the wrong listeners were kept") }
+    if pair.at("reverses_on").decode<List<Text>>() != [long_name(0)] {
+      panic("the wrong materials are named")
+    }
+  }
+}
+
+fn timed(what: Str, step: fn() fails error.Error) {
+  began = Clock.monotonic()
+  step()
+  Console.print("{what} took {(Clock.monotonic() - began).ms()} ms")
+}
+
+fn main() {
+  url = settings.url("URL") else panic("URL isn't set")
+  var server = start()
+  engineer = sign_up(url, "eve")
+  plan = Plan {
+    title: long_name(0),
+    methods: List.filled_by(max_methods, at => long_name(at)),
+    clips: List.filled_by(max_clips, at => Clip { name: long_name(at), material: long_name(at) }),
+  }
+
+  id = engineer.post_json<Made>("/rounds", json.encode(plan)).id
+  _ = engineer.post("/rounds/{id}/open", :empty)
+
+  timed("rating", () => _ = tasks.map_index(listeners, 16, at => listen(url, engineer, id, at)))
+  timed("listing the panel", () => _ = engineer.get("/rounds/{id}/listeners"))
+  timed("closing", () => _ = engineer.post("/rounds/{id}/close", :empty))
+
+  // The report is really on the disk.
+  _ = exec.stop(server, :kill, 0s)
+  server = start()
+  report = json.parse(engineer.get("/rounds/{id}/report").body)
+  check_report(report.root())
+
+  if exec.stop(server, :term, 10s) is not :exited(0) { panic("the server didn't stop cleanly") }
+}
