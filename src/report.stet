@@ -34,6 +34,7 @@ pub fn analyze(plan: Plan, submissions: [Submission]) -> Report {
 
   // The methods are compared on the ratings of all the others, and on nothing else.
   claim result.comparisons == comparison.compare(plan, kept_ratings(plan.limits, submissions))
+  claim result.best == comparison.best(plan, result.comparisons)
 
   listeners = submissions.map(submission => {
     Screened {
