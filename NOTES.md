@@ -9,7 +9,9 @@
 - **What about a listener who doesn't finish?** Only control ratings may exclude anyone, so the
   trials that they did rate count.
 - **Which uncertainty range?** Student's t at 95%, over each listener's own mean difference, and
-  widened for the number of pairs of methods.
+  widened for the number of pairs of methods. It isn't widened again for the number of materials.
+  Should a verdict need a larger panel? Two listeners are enough today, and if their differences
+  happen to be equal, the range has no width.
 - **When does the order "reverse"?** Only when the ranges support both orders. A material whose mean
   merely has the other sign is shown with its range, but isn't named as a reversal.
 
@@ -21,3 +23,21 @@
 5. No method is declared better when the range for the difference includes zero.
 6. Only a listener can give or change their scores, and only while the round is open. None is lost.
 7. The engineer sees no score or result until the round has closed, and the report is then final.
+
+## Other rules
+- A round has 2 to 10 methods, 1 to 100 clips and at most 200 listeners. An engineer has at most
+  1,000 rounds.
+- A name has 1 to 80 characters, with no space at either end. Case doesn't tell two methods, clips
+  or materials apart.
+- Scores are whole numbers. `degraded_at_most` has to be below `original_at_least`, and
+  `max_missed_percent` below 100, so screening can't be turned off.
+- A trial in which both controls were missed is one miss. A listener who rated nothing isn't set
+  aside, and adds nothing.
+- Each listener has the same weight, however many trials they rated.
+- Listeners get the clips in an order of their own, and may rate them in any order.
+- A listener sees the round's title and the clips' names, but not its methods, limits or report.
+- A range's ends are rounded outward to hundredths before the verdict is taken.
+- A member is enrolled without being asked. Neither a listener nor an account can be removed, since
+  that would be a second way to exclude someone's ratings.
+- A round that has opened can't be deleted, and closes only when its engineer closes it.
+- Someone else's round gets 404, and a request that the round's status rules out gets 409.
