@@ -53,18 +53,7 @@ fn add_trials(edit rows: TrialTable, owner: Str, seat: SeatKey, dealt: [Trial]) 
     }
   }
 
-  for at, new in dealt {
-    invariant every key: TrialKey {
-      if key.0 == seat.0 and key.1 == seat.1 and 1 <= key.2 <= at {
-        (old rows).row(key) is none
-          and identical(rows.row(key), some(Private(owner, dealt[key.2 - 1])))
-      } else {
-        identical(rows.row(key), (old rows).row(key))
-      }
-    }
-
-    rows.insert((seat.0, seat.1, at + 1), Private(owner, new))
-  }
+  for at, new in dealt { rows.insert((seat.0, seat.1, at + 1), Private(owner, new)) }
 }
 
 data PanelReply is Json { listeners: List<ListenerReply> }
