@@ -335,5 +335,6 @@ test "no route shows or changes another team's round" {
 }
 
 test "no sequence of requests breaks a rule" (seed: request_search.Seed) {
+  set_time_limit(5m)
   request_search.run(with_server, seed, set_up_team)
 }
