@@ -14,48 +14,189 @@ pub data Comparison {
   materials: List<OnMaterial>,
 }
 
+// The clips that a difference is taken over, by their positions in the plan.
+type Scope = every_clip | only(List<Size>)
+
+fn Scope.has(self, clip: Size) -> Bool {
+  match self {
+    :every_clip => true
+    :only(clips) => clips.has(clip)
+  }
+}
+
+// The ratings of these clips, for each listener who has any. No score has a say in that.
+spec fn ratings_in(panel: [List<Rating>], scope: Scope) -> [[Rating]] {
+  panel
+    .map(ratings => ratings.filter(rating => scope.has(rating.clip)))
+    .filter(ratings => ratings.size > 0)
+}
+
+spec fn total(ratings: [Rating], method: Int) -> Int {
+  claim 0 <= result <= 100 * ratings.size
+
+  ratings.sum(rating => rating.methods.get(method) else 0)
+}
+
+// The positions of two methods in the plan.
+type Pair = (Size, Size)
+
+// How far each listener put the first method ahead of the second on these clips, on average.
+spec fn mean_leads(panel: [List<Rating>], scope: Scope, pair: Pair) -> [F64] {
+  ratings_in(panel, scope).map(ratings => {
+    F64(total(ratings, pair.0) - total(ratings, pair.1)) / F64(ratings.size)
+  })
+}
+
+// Whether the differences, overall and on each material, come from all of the panel's mean leads.
+spec fn Comparison.is_from(
+  self,
+  panel: [List<Rating>],
+  pair: Pair,
+  materials: [Material],
+  estimator: Estimator,
+) -> Bool {
+  estimator.gives(mean_leads(panel, :every_clip, pair), @overall)
+    and @materials.size == materials.size
+    and every at, material in materials {
+      @materials[at].material == material.name
+        and estimator.gives(
+          mean_leads(panel, :only(material.clips), pair),
+          @materials[at].difference,
+        )
+    }
+}
+
 // `panel` has a list of ratings for each listener who was kept.
 pub fn compare(plan: Plan, panel: [List<Rating>]) -> List<Comparison> {
+  // Each pair of methods is compared once, on every rating of every listener.
+  spec every_pair = pairs_among(plan.methods.size)
+  claim result.size == every_pair.size
+  claim every at, pair in every_pair {
+    result[at].first == plan.methods[pair.0]
+      and result[at].second == plan.methods[pair.1]
+      and result[at].is_from(
+        panel,
+        pair,
+        materials_of(plan),
+        Estimator(panel.size, every_pair.size),
+      )
+  }
+
+  // Whatever a listener thought of the methods, they count.
+  claim every pair in result {
+    pair.overall.listeners == panel.count(ratings => not ratings.is_empty())
+  }
+
   methods = plan.methods.size
-  estimator = Estimator(panel.size, pairs: methods * (methods - 1) / 2)
-  on_all = add_up(panel, methods, _ => true)
-  on_each = materials_of(plan).map(material => {
-    (material.name, add_up(panel, methods, clip => material.has_clip[clip]))
-  })
+  (pairs, materials) = (pairs_among(methods), materials_of(plan))
+  estimator = Estimator(panel.size, pairs.size)
+  on_all = add_up(panel, methods, :every_clip)
+  on_each = materials.map(material => add_up(panel, methods, :only(material.clips)))
+  prove on_all.size == panel.count(ratings => not ratings.is_empty())
+  prove every at, material in materials {
+    are_totals_of(on_each[at], ratings_in(panel, :only(material.clips)))
+  }
 
   var comparisons = List<Comparison>()
-  for first in 0..methods {
-    for second in first + 1..methods {
-      overall = estimator.estimate(differences(on_all, first, second))
-      materials = on_each.map(((material, totals)) => {
-        OnMaterial { material, difference: estimator.estimate(differences(totals, first, second)) }
-      })
+  for done, pair in pairs {
+    invariant comparisons.size == done
+    invariant every at, made in comparisons {
+      made.first == plan.methods[pairs[at].0]
+        and made.second == plan.methods[pairs[at].1]
+        and made.overall.listeners == on_all.size
+        and made.is_from(panel, pairs[at], materials, estimator)
+    }
 
-      comparisons.push(Comparison {
-        first: plan.methods[first],
-        second: plan.methods[second],
-        overall,
-        reverses_on: reversals(overall.verdict, materials),
-        materials,
+    overall_leads = differences(on_all, pair)
+    prove identical(overall_leads, mean_leads(panel, :every_clip, pair))
+    overall = estimator.estimate(overall_leads)
+
+    var on_materials = List<OnMaterial>()
+    for at, material in materials {
+      invariant on_materials.size == at
+      invariant every i, on in on_materials {
+        on.material == materials[i].name
+          and estimator.gives(mean_leads(panel, :only(materials[i].clips), pair), on.difference)
+      }
+
+      leads = differences(on_each[at], pair)
+      prove identical(leads, mean_leads(panel, :only(material.clips), pair))
+      on_materials.push(OnMaterial {
+        material: material.name,
+        difference: estimator.estimate(leads),
       })
     }
+
+    comparisons.push(Comparison {
+      first: plan.methods[pair.0],
+      second: plan.methods[pair.1],
+      overall,
+      reverses_on: reversals(overall.verdict, on_materials),
+      materials: on_materials,
+    })
   }
 
   comparisons
 }
 
-type Material { name: Text, has_clip: List<Bool> }
+fn pairs_among(methods: Size) -> List<Pair> {
+  // It has every pair, and no room for a repeat.
+  claim every (first, second) in result { first < second < methods }
+  claim every i in 0..methods {
+    every j in i + 1..methods { result.has((i, j)) }
+  }
+
+  claim result.size * 2 == methods * (methods - 1)
+
+  var pairs = List<Pair>()
+  for first in 0..methods {
+    invariant pairs.size * 2 == first * (2 * methods - first - 1)
+    invariant every i in 0..first {
+      every j in i + 1..methods { pairs.has((i, j)) }
+    }
+
+    spec earlier = pairs
+    for second in first + 1..methods {
+      invariant pairs.size == earlier.size + second - first - 1
+      invariant every i in 0..first {
+        every j in i + 1..methods { pairs.has((i, j)) }
+      }
+
+      invariant every j in first + 1..second { pairs.has((first, j)) }
+
+      pairs.push((first, second))
+    }
+  }
+
+  pairs
+}
+
+type Material { name: Text, clips: List<Size> }
 
 // "Drums" and "drums" are one material, which is spelled as it first was.
 fn materials_of(plan: Plan) -> List<Material> {
+  // Each clip is in its own material, and in no other.
+  claim every at in 0..plan.clips.size {
+    any material in result { material.clips.has(at) }
+  }
+
+  claim every material in result {
+    every at, clip in plan.clips {
+      material.clips.has(at) == (unicode.name_key(clip.material) == unicode.name_key(material.name))
+    }
+  }
+
   var by_key = Map<Text, Material>()
   for at, clip in plan.clips {
-    edit material = by_key.get_or_insert(unicode.name_key(clip.material), Material {
-      name: clip.material,
-      has_clip: List.filled(plan.clips.size, false),
-    })
+    invariant every i in 0..at { by_key.has(unicode.name_key(plan.clips[i].material)) }
+    invariant every key, material in by_key {
+      unicode.name_key(material.name) == key and every i, other in plan.clips {
+        material.clips.has(i) == (i < at and unicode.name_key(other.material) == key)
+      }
+    }
 
-    material.has_clip[at] = true
+    key = unicode.name_key(clip.material)
+    by_key.get_or_insert(key, Material { name: clip.material, clips: [] }).clips.push(at)
   }
 
   by_key.values()
@@ -64,22 +205,55 @@ fn materials_of(plan: Plan) -> List<Material> {
 // One listener's scores for each method, added up over some of their trials.
 type Totals { trials: Int, by_method: List<Int> }
 
-// Leaves out the listeners who rated none of the wanted clips.
-fn add_up(panel: [List<Rating>], methods: Size, is_wanted: fn(Size) -> Bool) -> List<Totals> {
-  panel.filter_map(ratings => {
-    var totals = Totals { trials: 0, by_method: List.filled(methods, 0) }
-    for rating in ratings {
-      if not is_wanted(rating.clip) { continue }
-      totals.trials += 1
-      for at, score in rating.methods { totals.by_method[at] += score }
-    }
+spec fn Totals.are_of(self, ratings: [Rating]) -> Bool {
+  @trials == ratings.size and every method, sum in @by_method { sum == total(ratings, method) }
+}
 
-    if totals.trials == 0 { none } else { totals }
-  })
+spec fn are_totals_of(totals: [Totals], panel: [[Rating]]) -> Bool {
+  totals.size == panel.size and every at, one in totals { one.are_of(panel[at]) }
+}
+
+// Leaves out the listeners who rated none of these clips.
+fn add_up(panel: [List<Rating>], methods: Size, scope: Scope) -> List<Totals> {
+  claim are_totals_of(result, ratings_in(panel, scope))
+
+  var counted = List<Totals>()
+  for done, ratings in panel {
+    invariant are_totals_of(counted, ratings_in(panel[..done], scope))
+
+    totals = add_up_one(ratings, methods, scope)
+    if totals.trials > 0 { counted.push(totals) }
+  }
+
+  counted
+}
+
+fn add_up_one(ratings: [Rating], methods: Size, scope: Scope) -> Totals {
+  claim result.are_of(ratings.filter(rating => scope.has(rating.clip)))
+
+  var totals = Totals { trials: 0, by_method: List.filled(methods, 0) }
+  for done, rating in ratings {
+    invariant totals.are_of(ratings[..done].filter(it => scope.has(it.clip)))
+
+    if scope.has(rating.clip) { totals.add(rating) }
+  }
+
+  totals
+}
+
+fn Totals.add(edit self, rating: Rating) {
+  claim @trials == old @trials + 1 and @by_method.size == old @by_method.size
+  claim every method, sum in @by_method {
+    sum == (old @by_method)[method] + (rating.methods.get(method) else 0)
+  }
+
+  @trials += 1
+  for at, score in rating.methods { @by_method[at] += score }
 }
 
 // Each listener's own mean difference, in which their harshness or generosity cancels out.
-fn differences(panel: [Totals], first: Int, second: Int) -> List<F64> {
+fn differences(panel: [Totals], pair: Pair) -> List<F64> {
+  (first, second) = pair
   panel.map(totals => F64(totals.by_method[first] - totals.by_method[second]) / F64(totals.trials))
 }
 

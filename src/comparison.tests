@@ -29,6 +29,18 @@ test "each listener counts once, however many trials they rated" {
   expect found.materials.map(on => Int(on.difference.listeners)) == [2, 1]
 }
 
+test "a listener counts though they hear no difference, or disagree with everyone" {
+  (clips, odd_lead) = (each(1, 6, 100), each(0, -50, 50))
+  leads = [4, 5, 6, 7, 8, 6, 6, odd_lead].map(lead => List.filled(clips, lead))
+  found = compare_leads(List.filled(clips, "voice"), leads)
+  expect found.overall.listeners == 8 and found.materials[0].difference == found.overall
+  expect found.overall.mean == match odd_lead {
+    0 => 5.25
+    -50 => -1
+    else => 11.5
+  }
+}
+
 test "a material whose winner is the overall loser is named, however it's spelled" {
   found = compare_leads(
     ["voice", "strings", "Drums", "drums"],

@@ -40,11 +40,36 @@ pub fn Estimator.new(most_listeners: Size, pairs: Int) -> Estimator {
   Estimator { critical_values }
 }
 
+spec fn mean_of(values: [F64]) -> F64 { math.sum(values) / F64(values.size) }
+
+spec fn standard_error(values: [F64], mean: F64) -> F64 {
+  squares = math.sum(values.map(it => (it - mean) * (it - mean)))
+  (squares / (F64(values.size) - 1) / F64(values.size)).sqrt()
+}
+
+spec fn Estimator.gives_range(self, differences: [F64], mean: F64, range: Range) -> Bool {
+  t = @critical_values.get(differences.size - 2) else return false
+  margin = t * standard_error(differences, mean)
+  Points.from_float(mean - margin, :floor) == range.low
+    and Points.from_float(mean + margin, :ceiling) == range.high
+}
+
+// Whether `found` is the paired t estimate from all of these differences.
+pub spec fn Estimator.gives(self, differences: [F64], found: Difference) -> Bool {
+  opaque
+  if found.listeners != differences.size { return false }
+  if differences.size == 0 { return found.mean is none and found.range is none }
+  mean = mean_of(differences)
+  found.mean == Points.from_float(mean, :half_even)
+    and if found.range is some(range) { @gives_range(differences, mean, range) } else { differences.size == 1 }
+}
+
 // Takes one difference for each listener, since a listener's trials aren't independent of each
 // other.
 pub fn Estimator.estimate(self, differences: [F64]) -> Difference {
   claim result.listeners == differences.size
   claim (result.range is none) == (differences.size < 2)
+  claim @gives(differences, result)
 
   listeners = differences.size
   if listeners == 0 {
@@ -52,14 +77,18 @@ pub fn Estimator.estimate(self, differences: [F64]) -> Difference {
   }
 
   mean = math.sum(differences) / F64(listeners)
+  prove identical(mean, mean_of(differences))
   range: Range? = if listeners == 1 { none } else { @range_around(mean, differences) }
   Difference { listeners, mean: to_points(mean, :half_even), range, verdict: verdict_for(range) }
 }
 
 fn Estimator.range_around(self, mean: F64, differences: [F64]) -> Range {
+  claim @gives_range(differences, mean, result)
+
   count = F64(differences.size)
-  variance = math.sum_of(differences, difference => (difference - mean).powi(2)) / (count - 1)
+  variance = math.sum(differences.map(it => (it - mean) * (it - mean))) / (count - 1)
   margin = @critical_values[differences.size - 2] * (variance / count).sqrt()
+  prove identical((variance / count).sqrt(), standard_error(differences, mean))
 
   // Rounding outward can't take zero out of a range.
   Range { low: to_points(mean - margin, :floor), high: to_points(mean + margin, :ceiling) }
@@ -74,5 +103,7 @@ fn verdict_for(range: Range?) -> Verdict {
 }
 
 fn to_points(value: F64, rounding: Round) -> Points {
+  claim Points.from_float(value, rounding) == result
+
   Points.from_float(value, rounding) else panic("scores are at most 100 apart")
 }

@@ -11,6 +11,13 @@ test "the range matches the textbook's paired t interval" {
     == `{"listeners":10,"mean":1.58,"range":{"low":0.70,"high":2.46},"verdict":"first_better"}`
 }
 
+// By hand, the mean is 0 and its standard error is 5, and t for 19 degrees is 2.093024.
+test "an outlier moves the mean and widens the range" {
+  found = estimate(List.filled(19, 5.0) + [-95.0])
+  expect json.encode(found)
+    == `{"listeners":20,"mean":0.00,"range":{"low":-10.47,"high":10.47},"verdict":"undecided"}`
+}
+
 test "fewer than two listeners decide nothing" {
   expect json.encode(estimate([]))
     == `{"listeners":0,"mean":null,"range":null,"verdict":"undecided"}`
