@@ -82,10 +82,18 @@ pub fn compare(plan: Plan, panel: [List<Rating>]) -> List<Comparison> {
       )
   }
 
+  claim every i in 0..plan.methods.size {
+    every j in i + 1..plan.methods.size {
+      any pair in result { pair.first == plan.methods[i] and pair.second == plan.methods[j] }
+    }
+  }
+
   // Whatever a listener thought of the methods, they count.
   claim every pair in result {
     pair.overall.listeners == panel.count(ratings => not ratings.is_empty())
   }
+
+  claim every pair in result { pair.reverses_on == reversed_on(pair.overall, pair.materials) }
 
   methods = plan.methods.size
   (pairs, materials) = (pairs_among(methods), materials_of(plan))
@@ -105,6 +113,7 @@ pub fn compare(plan: Plan, panel: [List<Rating>]) -> List<Comparison> {
         and made.second == plan.methods[pairs[at].1]
         and made.overall.listeners == on_all.size
         and made.is_from(panel, pairs[at], materials, estimator)
+        and made.reverses_on == reversed_on(made.overall, made.materials)
     }
 
     overall_leads = differences(on_all, pair)
@@ -131,7 +140,7 @@ pub fn compare(plan: Plan, panel: [List<Rating>]) -> List<Comparison> {
       first: plan.methods[pair.0],
       second: plan.methods[pair.1],
       overall,
-      reverses_on: reversals(overall.verdict, on_materials),
+      reverses_on: reversals(overall, on_materials),
       materials: on_materials,
     })
   }
@@ -274,9 +283,33 @@ fn is_reversal(verdict: Verdict, overall: Verdict, materials: [OnMaterial]) -> B
   materials.any(other => are_opposite(verdict, other.difference.verdict))
 }
 
-fn reversals(overall: Verdict, materials: [OnMaterial]) -> List<Text> {
-  reversed = materials.filter(on => is_reversal(on.difference.verdict, overall, materials))
+// 1 if the whole range is above zero, -1 if it's below, and otherwise 0.
+spec fn side_of_zero(difference: Difference) -> Int {
+  range = difference.range else return 0
+  if range.low > 0 { 1 } else if range.high < 0 { -1 } else { 0 }
+}
+
+spec fn reversed_on(overall: Difference, materials: [OnMaterial]) -> [Text] {
+  materials
+    .filter(on => {
+      side = side_of_zero(on.difference)
+      side != 0 and if side_of_zero(overall) != 0 { side_of_zero(overall) == -side } else {
+        any other in materials { side_of_zero(other.difference) == -side }
+      }
+    })
+    .map(on => on.material)
+}
+
+fn reversals(overall: Difference, materials: [OnMaterial]) -> List<Text> {
+  claim result == reversed_on(overall, materials)
+
+  reversed = materials.filter(on => is_reversal(on.difference.verdict, overall.verdict, materials))
   reversed.map(on => on.material)
+}
+
+pub spec fn Comparison.shows_ahead(self, winner: Str, loser: Str) -> Bool {
+  (@first == winner and @second == loser and side_of_zero(@overall) == 1)
+    or (@second == winner and @first == loser and side_of_zero(@overall) == -1)
 }
 
 // Returns the method that's declared better than each of the others overall, if there is one.
@@ -285,6 +318,17 @@ pub fn best(plan: Plan, comparisons: [Comparison]) -> Text? {
     every pair in comparisons {
       (if pair.first == method { pair.overall.range is some(range) and range.low > 0 })
         and (if pair.second == method { pair.overall.range is some(range) and range.high < 0 })
+    }
+  }
+
+  // It's one of the plan's, and a method that wins all of its comparisons isn't passed over.
+  claim if result is some(method) { plan.methods.has(method) }
+  claim if result is none {
+    every method in plan.methods {
+      any pair in comparisons {
+        (pair.first == method and side_of_zero(pair.overall) != 1)
+          or (pair.second == method and side_of_zero(pair.overall) != -1)
+      }
     }
   }
 

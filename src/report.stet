@@ -36,6 +36,13 @@ pub fn analyze(plan: Plan, submissions: [Submission]) -> Report {
   claim result.comparisons == comparison.compare(plan, kept_ratings(plan.limits, submissions))
   claim result.best == comparison.best(plan, result.comparisons)
 
+  // No method is called the best for want of a comparison with one of the others.
+  claim if result.best is some(winner) {
+    every other in plan.methods {
+      other == winner or any pair in result.comparisons { pair.shows_ahead(winner, other) }
+    }
+  }
+
   listeners = submissions.map(submission => {
     Screened {
       name: submission.name,
