@@ -4,7 +4,8 @@ import server/private_rows { Private, Reader }
 import ./plan { Score }
 import ./report { Report, Submission }
 import ./sheet { BlindTrial, CuedTrial }
-import ./state { contents, Round, Seat, State, Status }
+import ./state { are_ratings_of, contents, Round, Seat, State, Status }
+import ./trial { Rating }
 
 // Shows that the caller made this round.
 pub check Engineer { pub round_id: Text, pub round: Round, reader: Reader }
@@ -26,7 +27,7 @@ pub fn engineer(state: State, user_id: Str, round_id: Str) -> Engineer {
 
 // Returns each listener's id and seat, in the order that they signed up.
 pub fn Engineer.seats(self, state: State) -> List<(Text, Seat)> {
-  rows = state.seats.all().under(@round_id).to_list()
+  rows = state.seats_in(@round_id)
   rows.map((((_, listener_id), stored)) => (listener_id, contents(stored, @reader)))
 }
 
@@ -45,15 +46,26 @@ pub fn Engineer.cue_sheet(self, state: State, listener_id: Str) -> List<CuedTria
 // close the round at a lucky moment.
 pub fn Engineer.submissions(self, state: State) -> List<Submission> {
   claim succeeds == (@round.status == :closed)
+  claim if succeeds { state.has_submissions(@round_id, @reader, result) }
 
   @round.status.must_be(:closed)
   @seats(state).map(((listener_id, seat)) => {
-    rows = state.trials.all().under((@round_id, listener_id)).values()
-    Submission {
-      name: seat.name,
-      ratings: rows.filter_map(stored => contents(stored, @reader).rating()),
-    }
+    Submission { name: seat.name, ratings: @ratings(state, listener_id) }
   })
+}
+
+fn Engineer.ratings(self, state: State, listener_id: Str) -> List<Rating> {
+  claim are_ratings_of(result, state.trial_rows(@round_id, listener_id), @reader)
+
+  rows = state.trials_of(@round_id, listener_id)
+  var ratings = List<Rating>()
+  for done, (_, stored) in rows {
+    invariant are_ratings_of(ratings, rows[..done], @reader)
+
+    if contents(stored, @reader).rating() is some(rating) { ratings.push(rating) }
+  }
+
+  ratings
 }
 
 pub fn Engineer.report(self, state: State) -> Report {

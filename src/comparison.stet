@@ -84,7 +84,9 @@ pub fn compare(plan: Plan, panel: [List<Rating>]) -> List<Comparison> {
 
   claim every i in 0..plan.methods.size {
     every j in i + 1..plan.methods.size {
-      any pair in result { pair.first == plan.methods[i] and pair.second == plan.methods[j] }
+      any pair in result {
+        pair.first == plan.methods[i] and pair.second == plan.methods[j]
+      }
     }
   }
 
@@ -93,7 +95,9 @@ pub fn compare(plan: Plan, panel: [List<Rating>]) -> List<Comparison> {
     pair.overall.listeners == panel.count(ratings => not ratings.is_empty())
   }
 
-  claim every pair in result { pair.reverses_on == reversed_on(pair.overall, pair.materials) }
+  claim every pair in result {
+    pair.reverses_on == reversed_on(pair.overall, pair.materials)
+  }
 
   methods = plan.methods.size
   (pairs, materials) = (pairs_among(methods), materials_of(plan))
@@ -293,9 +297,12 @@ spec fn reversed_on(overall: Difference, materials: [OnMaterial]) -> [Text] {
   materials
     .filter(on => {
       side = side_of_zero(on.difference)
-      side != 0 and if side_of_zero(overall) != 0 { side_of_zero(overall) == -side } else {
-        any other in materials { side_of_zero(other.difference) == -side }
-      }
+      side != 0
+        and if side_of_zero(overall) != 0 {
+          side_of_zero(overall) == -side
+        } else {
+          any other in materials { side_of_zero(other.difference) == -side }
+        }
     })
     .map(on => on.material)
 }

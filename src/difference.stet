@@ -61,7 +61,11 @@ pub spec fn Estimator.gives(self, differences: [F64], found: Difference) -> Bool
   if differences.size == 0 { return found.mean is none and found.range is none }
   mean = mean_of(differences)
   found.mean == Points.from_float(mean, :half_even)
-    and if found.range is some(range) { @gives_range(differences, mean, range) } else { differences.size == 1 }
+    and if found.range is some(range) {
+      @gives_range(differences, mean, range)
+    } else {
+      differences.size == 1
+    }
 }
 
 // Takes one difference for each listener, since a listener's trials aren't independent of each

@@ -240,6 +240,44 @@ test "the report sets aside a careless listener, picks the best method and names
   })
 }
 
+// Ann gives the same scores in two rounds, of which one has the default limits. Each case moves one
+// limit across her scores, so that she's set aside in just one of the two.
+test "each round is screened by its own limits, and on its own scores" {
+  (limits, original, degraded, is_out_by_default) = each(
+    (`{"original_at_least":96,"degraded_at_most":50,"max_missed_percent":15}`, 95, 40, false),
+    (`{"original_at_least":80,"degraded_at_most":50,"max_missed_percent":15}`, 80, 40, true),
+    (`{"original_at_least":90,"degraded_at_most":39,"max_missed_percent":15}`, 95, 40, false),
+    (`{"original_at_least":90,"degraded_at_most":60,"max_missed_percent":15}`, 95, 60, true),
+    (`{"original_at_least":90,"degraded_at_most":50,"max_missed_percent":67}`, 10, 90, true),
+  )
+  with_server(() => {
+    (eve, ann) = (sign_up("eve"), sign_up("ann"))
+    own_plan = sample_plan.replace(`"clips"`, `"limits": ` + limits + `, "clips"`)
+    (usual, own) = (open_round(eve), open_round(eve, own_plan))
+    for id in [usual, own] {
+      expect enroll(eve, id, "ann").status() == 201
+      for trial in cue_sheet(eve, id, "ann") {
+        _ = rate(ann, id, trial, (clip, version) => match version {
+          "original" => if clip == "cello" { 95 } else { original }
+          "degraded" => if clip == "cello" { 40 } else { degraded }
+          else => 70
+        })
+      }
+    }
+
+    for (id, is_out) in [(usual, is_out_by_default), (own, not is_out_by_default)] {
+      expect eve.post("/rounds/{id}/close", "").status() == 200
+      report = eve.get("/rounds/{id}/report")
+      expect report.int_at("listeners.size") == 1
+      expect report.int_at("listeners.0.screening.trials_rated") == 3
+      expect report.json_at("listeners.0.screening.set_aside") == "{is_out}"
+      expect report.int_at("comparisons.0.overall.listeners") == if is_out { 0 } else { 1 }
+    }
+
+    expect eve.get("/rounds/{own}/report").json_at("limits") == limits
+  })
+}
+
 test "only an open round can close, and nothing changes afterward" {
   with_server(() => {
     eve = sign_up("eve")

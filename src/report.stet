@@ -25,7 +25,7 @@ pub Report is Json { writes_null = true }
 
 pub fn analyze(plan: Plan, submissions: [Submission]) -> Report {
   // The report lists every listener, and sets aside just those whose controls fail the limits.
-  claim result.listeners.size == submissions.size
+  claim result.limits == plan.limits and result.listeners.size == submissions.size
   claim every at, submission in submissions {
     result.listeners[at].name == submission.name
       and result.listeners[at].screening.set_aside

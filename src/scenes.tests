@@ -15,12 +15,12 @@ pub const sample_plan = """
   """
 
 // Returns the new round's id.
-pub fn draft_round(engineer: TestClient) -> Text {
-  engineer.post("/rounds", sample_plan).text_at("id")
+pub fn draft_round(engineer: TestClient, plan: Str = sample_plan) -> Text {
+  engineer.post("/rounds", plan).text_at("id")
 }
 
-pub fn open_round(engineer: TestClient) -> Text {
-  engineer.post("/rounds/{draft_round(engineer)}/open", "").text_at("id")
+pub fn open_round(engineer: TestClient, plan: Str = sample_plan) -> Text {
+  engineer.post("/rounds/{draft_round(engineer, plan)}/open", "").text_at("id")
 }
 
 pub fn enroll(engineer: TestClient, id: Str, name: Str) -> Reply {

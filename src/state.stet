@@ -1,4 +1,6 @@
 // The stored data, and the rules that every change to it has to pass.
+part gathering
+
 import error
 import server/private_rows { Private, Reader }
 import server/saved_state { Tx }
@@ -121,6 +123,29 @@ pub State is saved_state.Stored {
     kept_reports_are_final =
       tx.keeps_rule("a report is made as its round closes, and never changes", reports_are_final)
     proved require kept_reports_are_final
+
+    closes_with_report = rounds.all_changes(before.rounds, (round_id, _, later) => {
+      stored = later else return true
+      reader = private_rows.read_as(stored.owner)
+      round = contents(stored, reader)
+      round.status != :closed
+        or reports.get(round_id) is some(saved)
+          and contents(saved, reader).limits == round.plan.limits
+    })
+
+    kept_closes_with_report =
+      tx.keeps_rule("a round closes with a report under its own limits", closes_with_report)
+    proved require kept_closes_with_report
+
+    // A new report is the analysis of the round's stored plan and of all of its stored scores. This
+    // is only proved, since checking it would make the report a second time.
+    if not tx.skips_proof {
+      proved require every round_id: Text {
+        if before.reports.row(round_id) is none and reports.row(round_id) is some(saved) {
+          after.is_report_of(round_id, saved)
+        }
+      }
+    }
 
     has_room =
       seats.all_changes(before.seats, ((round_id, _), _, _) => seats.count_under(round_id) <= 200)

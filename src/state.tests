@@ -2,11 +2,15 @@
 // would notice if a rule were weakened or removed.
 import ./plan { Clip, Limits, Score }
 
-fn is_allowed(before: State, user_id: Str, make_edit: fn(edit State)) -> Bool {
+fn broken_rule(before: State, user_id: Str, make_edit: fn(edit State)) -> Text? {
   var after = copy before, tx = saved_state.fake_tx(user_id, Moment.epoch())
   make_edit(edit after)
   saved_state.run_rules(before, after, edit tx)
-  tx.broken_rule is none
+  tx.broken_rule.map(failure => "{failure}")
+}
+
+fn is_allowed(before: State, user_id: Str, make_edit: fn(edit State)) -> Bool {
+  broken_rule(before, user_id, make_edit) is none
 }
 
 fn small_plan() -> Plan {
@@ -42,22 +46,53 @@ test "an engineer has at most 1,000 rounds" {
   )
 }
 
+// Saves Eve's round, and if that closes it, its report too.
+fn State.move_round(edit self, status: Status, plan: Plan = small_plan()) {
+  was_open = @open_plan("r", private_rows.read_as("eve")) is not none
+  @rounds.put("r", Private("eve", Round { plan, status }))
+  if was_open and status == :closed { @reports.put("r", Private("eve", report.analyze(plan, []))) }
+}
+
+fn forward_rule_unless(is_fair: Bool) -> Text? {
+  if is_fair {
+    none
+  } else {
+    "a round's plan is fixed once it opens, and it never reopens"
+  }
+}
+
 test "a round goes from draft to open to closed, and only a draft can be removed" {
   (from, to) = (each(Status.all), each(Status.all))
   is_step = (from, to) is (:draft, :open) | (:open, :closed)
-  expect is_allowed(with_round(from), "eve", state => state.put_round(to))
-    == (from == to or is_step)
-  expect is_allowed(State {}, "eve", state => state.put_round(to)) == (to == :draft)
+  expect broken_rule(with_round(from), "eve", state => state.move_round(to))
+    == forward_rule_unless(from == to or is_step)
+  expect broken_rule(State {}, "eve", state => state.move_round(to))
+    == forward_rule_unless(to == :draft)
   expect is_allowed(with_round(from), "eve", state => state.rounds.remove("r")) == (from == :draft)
 }
 
-test "the limits can change only in a draft" {
+test "the limits, methods and clips can change only in a draft" {
   (from, to) = (each(Status.all), each(Status.all))
-  var plan = small_plan()
-  plan.limits = Limits { max_missed_percent: 50 }
-  changed = Private("eve", Round { plan, status: to })
-  expect is_allowed(with_round(from), "eve", state => state.rounds.put("r", changed))
-    == (from == :draft and to == :draft)
+  plan = each(
+    Plan { ..small_plan(), limits: Limits { max_missed_percent: 50 } },
+    Plan { ..small_plan(), methods: ["b", "a"] },
+    Plan { ..small_plan(), clips: [Clip { name: "snare", material: "voice" }] },
+  )
+  expect broken_rule(with_round(from), "eve", state => state.move_round(to, plan))
+    == forward_rule_unless(from == :draft and to == :draft)
+}
+
+test "a round can't close without a report, or with one under other limits" {
+  strict = Plan { ..small_plan(), limits: Limits { original_at_least: 100 } }
+  var running = State {}
+  running.move_round(:open, strict)
+  expect is_allowed(running, "eve", state => state.move_round(:closed, strict))
+
+  other: Report? = each(none, some(report.analyze(small_plan(), [])))
+  expect broken_rule(running, "eve", state => {
+    state.rounds.put("r", Private("eve", Round { plan: strict, status: :closed }))
+    if other is some(made) { state.reports.put("r", Private("eve", made)) }
+  }) == "a round closes with a report under its own limits"
 }
 
 fn State.put_seat(edit self, listener: Str, owner: Str = "eve") {

@@ -69,14 +69,18 @@ spec fn Rating.gives(self, version: Version, score: Int) -> Bool {
   }
 }
 
+// Whether this trial has been scored, and `rating` gives each score to the version that got it.
+pub spec fn Trial.is_rated_as(self, rating: Rating) -> Bool {
+  @scores is some(scores)
+    and rating.clip == @clip
+    and rating.methods.size == @versions.size - 2
+    and every at, version in @versions { rating.gives(version, scores[at]) }
+}
+
 // Returns none if the listener hasn't scored this trial.
 pub fn Trial.rating(self) -> Rating? {
   claim (result is none) == (@scores is none)
-  claim if result is some(rating) and @scores is some(scores) {
-    rating.clip == @clip
-      and rating.methods.size == @versions.size - 2
-      and every at, version in @versions { rating.gives(version, scores[at]) }
-  }
+  claim if result is some(rating) { @is_rated_as(rating) }
 
   scores = try @scores
   var methods = List<Score>()
