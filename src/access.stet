@@ -95,7 +95,17 @@ pub fn Listener.title(self) -> Str { @round.plan.title }
 pub fn Listener.status(self) -> Status { @round.status }
 
 pub fn Listener.trials(self, state: State) -> List<BlindTrial> {
-  state.trials.all().under((@round_id, @id)).to_list().map((((_, _, number), stored)) => {
+  spec rows = state.trial_rows(@round_id, @id)
+  claim result.size == rows.size
+  claim every at, (key, stored) in rows {
+    stored.read(@reader) is some(trial)
+      and result[at].number == key.2
+      and result[at].clip == @round.plan.clips.get(trial.clip)?.name
+      and result[at].codes == trial.codes
+      and result[at].scores == trial.scores
+  }
+
+  state.trials_of(@round_id, @id).map((((_, _, number), stored)) => {
     trial = contents(stored, @reader)
     sheet.blind(number, @round.plan.clips[trial.clip].name, trial)
   })

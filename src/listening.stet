@@ -1,4 +1,5 @@
-// The listener's routes.
+// The listener's routes. Each handler only passes its inputs to a function that secrecy.stet
+// covers, so put any new logic there.
 import json { Json }
 import server/http { Request, Response, SignedIn }
 import server/verbs { Verbs }
@@ -6,7 +7,7 @@ import ./access
 import ./paging { PageWanted, RoundList, RoundSummary }
 import ./plan { Score }
 import ./sheet { BlindTrial }
-import ./state { database, Status }
+import ./state { database, State, Status }
 
 pub fn add_routes(edit router: http.Router<Text>) {
   router.read("GET /listening", list)
@@ -15,32 +16,36 @@ pub fn add_routes(edit router: http.Router<Text>) {
 }
 
 fn list(caller: SignedIn<Text>, request: Request, wanted: PageWanted) -> RoundList {
-  database.read(request, state => {
-    rows = state.seats.all_with_key(it => it.listener, caller.id)
-    page = rows.page(wanted.from, wanted.limit, ((id, _), _) => {
-      listener = access.listener(state, caller.id, id)
-      RoundSummary { id, title: listener.title(), status: listener.status() }
-    })
-
-    RoundList { rounds: page.items, next: page.next }
-  })
+  database.read(request, state => list_reply(state, caller.id, wanted))
 }
 
-data SheetReply is Json { id: Text, title: Text, status: Status, trials: List<BlindTrial> }
+pub fn list_reply(state: State, user_id: Str, wanted: PageWanted) -> RoundList {
+  rows = state.seats.all_with_key(it => it.listener, user_id)
+  page = rows.page(wanted.from, wanted.limit, ((id, _), _) => {
+    listener = access.listener(state, user_id, id)
+    RoundSummary { id, title: listener.title(), status: listener.status() }
+  })
+
+  RoundList { rounds: page.items, next: page.next }
+}
+
+pub data SheetReply is Json { id: Text, title: Text, status: Status, trials: List<BlindTrial> }
 
 fn show(caller: SignedIn<Text>, request: Request, id: Str) -> SheetReply {
-  database.read(request, state => {
-    listener = access.listener(state, caller.id, id)
-    SheetReply {
-      id,
-      title: listener.title(),
-      status: listener.status(),
-      trials: listener.trials(state),
-    }
-  })
+  database.read(request, state => sheet_reply(state, caller.id, id))
 }
 
-data NewScores is Json { scores: Map<Text, Score> }
+pub fn sheet_reply(state: State, user_id: Str, id: Str) -> SheetReply {
+  listener = access.listener(state, user_id, id)
+  SheetReply {
+    id,
+    title: listener.title(),
+    status: listener.status(),
+    trials: listener.trials(state),
+  }
+}
+
+pub data NewScores is Json { scores: Map<Text, Score> }
 
 fn rate(
   caller: SignedIn<Text>,
@@ -49,8 +54,20 @@ fn rate(
   number: Int,
   new: NewScores,
 ) -> Response {
-  database.write(request, caller, (state, tx) => {
-    listener = access.listener(state, tx.user_id, id)
-    http.json_of(200, listener.rate(edit state, number, new.scores))
-  })
+  database.write(
+    request,
+    caller,
+    (state, tx) => save_scores(edit state, tx.user_id, id, number, new),
+  )
+}
+
+pub fn save_scores(
+  edit state: State,
+  user_id: Str,
+  id: Str,
+  number: Int,
+  new: NewScores,
+) -> Response {
+  listener = access.listener(state, user_id, id)
+  http.json_of(200, listener.rate(edit state, number, new.scores))
 }

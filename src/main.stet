@@ -14,10 +14,18 @@ import ./accounts
 import ./listening
 import ./panel
 import ./rounds
+import ./secrecy
 import ./state { database }
 
 // These are the only functions that can look inside a saved row.
 claim never uses private_rows.read_as except [access.engineer, access.listener, state.State.rules]
+
+// So a listener learns of a round only through these, which secrecy.stet has a proof for.
+claim never uses access.listener except [
+  listening.list_reply,
+  listening.sheet_reply,
+  listening.save_scores,
+]
 
 fn add_routes(edit router: http.Router<Text>) {
   accounts.add_routes(edit router)

@@ -3,11 +3,11 @@ import json
 import tasks
 import server/access_test { Customer }
 import server/request_search
-import server/scenarios { anonymous, kill, start }
+import server/scenarios { anonymous, kill, Reply, start, TestClient }
 import server/two_worlds
 import ./sheet { CuedTrial }
 import ./scenes {
-  cue_sheet, draft_round, enroll, new_listener, open_round, rate, sample_plan, sign_up,
+  cue_sheet, draft_round, enroll, new_listener, open_round, put_scores, rate, sample_plan, sign_up,
   version_name,
 }
 
@@ -337,6 +337,52 @@ test "before the closing, nobody else can tell what a listener scored" {
     )
 
     for outsider in [eve, bo, anonymous()] { _ = outsider.put("/rounds/{id}", sample_plan) }
+  })
+}
+
+// Opens a round of one clip, and enrolls Ann. `draws` are the random numbers for the shuffle.
+fn deal_to_ann(engineer: TestClient, id: Str, plan: Str, draws: [Int]) -> Reply {
+  expect engineer.put("/rounds/{id}", plan).status() == 200
+  expect engineer.post("/rounds/{id}/open", "").status() == 200
+  for draw in draws { Random.below.answer_next(draw) }
+  enroll(engineer, id, "ann")
+}
+
+// Ann has the same codes in both worlds, with a different version behind each. The methods' names
+// and the limits differ too.
+test "nothing that a listener is sent, even a refusal, depends on what's behind the codes" {
+  set_time_limit(5m)
+  is_closed = each(false, true)
+  plan = `{"title": "a", "methods": ["b", "c"], "clips": [{"name": "d", "material": "e"}]}`
+  other_plan = plan.replace(
+    `["b", "c"]`,
+    `["f", "g"], "limits": {"original_at_least": 60, "degraded_at_most": 5}`,
+  )
+  two_worlds.run(with_server, worlds => {
+    (eve, ann) = (sign_up("eve"), sign_up("ann"))
+    id = draft_round(eve)
+    _ = worlds.secretly_either(
+      owner: eve,
+      outsiders: [ann],
+      () => deal_to_ann(eve, id, plan, [1, 2, 3]),
+      () => deal_to_ann(eve, id, other_plan, [0, 0, 0]),
+    )
+
+    sheet = ann.get("/listening/{id}")
+    codes = List.filled_by(4, at => sheet.text_at("trials.0.codes.{at}"))
+    for wrong in [[], codes[1..], codes + ["ABCD2345"], codes[1..] + ["ABCD2345"]] {
+      scores = Map.of(wrong, code => (code, 50))
+      expect put_scores(ann, id, 1, scores).text_at("error") == "wrong_codes"
+    }
+
+    // These scores pass both controls in the first world, and miss both in the second.
+    scores = Map.of_pairs([(codes[0], 100), (codes[1], 0), (codes[2], 70), (codes[3], 40)])
+    expect put_scores(ann, id, 1, scores).status() == 200
+    expect put_scores(ann, id, 2, scores).status() == 404
+    expect ann.get("/listening/{id}").json_at("trials.0.scores") == "[100,0,70,40]"
+
+    if is_closed { expect eve.post("/rounds/{id}/close", "").status() == 200 }
+    expect put_scores(ann, id, 1, scores).status() == if is_closed { 409 } else { 200 }
   })
 }
 

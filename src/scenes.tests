@@ -49,8 +49,9 @@ pub fn version_name(cue: Cue) -> Text { cue.method else cue.role.name }
 // `ear` is given the names of a clip and a version, and returns a score.
 pub fn rate(listener: TestClient, id: Str, trial: CuedTrial, ear: fn(Str, Str) -> Int) -> Reply {
   scores = Map.of(trial.cues, cue => (cue.code, ear(trial.clip, version_name(cue))))
-  listener.put(
-    "/listening/{id}/trials/{trial.number}",
-    json.object().put("scores", scores).finish(),
-  )
+  put_scores(listener, id, trial.number, scores)
+}
+
+pub fn put_scores(listener: TestClient, id: Str, number: Int, scores: Map<Text, Int>) -> Reply {
+  listener.put("/listening/{id}/trials/{number}", json.object().put("scores", scores).finish())
 }
