@@ -126,6 +126,9 @@ fn deal_trial(plan: Plan, clip: Size) -> Trial {
   claim result.clip == clip and result.versions.size == plan.methods.size + 2
   claim result.scores is none
 
+  // The codes are as they were drawn, and aren't marked or sorted by what's behind them.
+  claim any draw_codes(_) returned drawn { result.codes == drawn }
+
   var versions: List<Version> = [:original, :degraded]
   for at in 0..plan.methods.size { versions.push(:method(at)) }
   shuffle(edit versions)

@@ -1,3 +1,4 @@
+import clock { FakeRandom }
 import ./plan { Clip }
 
 fn plan_with(methods: Int, clips: Int) -> Plan {
@@ -35,6 +36,44 @@ test "every order of the clips is equally likely" {
   }
 
   expect counts.size == 6 and counts.all((_, count) => 130 < count < 270)
+}
+
+// Each count should be about 200, give or take 14.
+test "with the most methods, every version is as likely in every place" {
+  var counts = Map<Text, Int>()
+  for _ in 0..24 {
+    for trial in deal(plan_with(10, 100)) {
+      for at, version in trial.versions { counts.increment("{version} at {at}") }
+    }
+  }
+
+  expect counts.size == 144 and counts.all((_, count) => 130 < count < 270)
+}
+
+// Otherwise a listener who spotted the original once would know where it is in the next trial.
+test "where the original is in one trial says nothing of where it is in the next" {
+  var counts = Map<(Int, Int), Int>()
+  for _ in 0..3_200 {
+    places =
+      deal(plan_with(2, 2)).map(trial => Int(trial.versions.find(:original) else panic("lost")))
+    counts.increment((places[0], places[1]))
+  }
+
+  expect counts.size == 16 and counts.all((_, count) => 130 < count < 270)
+}
+
+// The shuffle's three draws are given, and the draws for the codes are the same each time.
+test "any order of the versions can be behind the very same codes" {
+  var trials = List<Trial>()
+  for number in 0..24 {
+    with Random = FakeRandom.new() {
+      for draw in [number % 2, number / 2 % 3, number / 6] { Random.below.answer_next(draw) }
+      trials.push(deal(plan_with(2, 1))[0])
+    }
+  }
+
+  expect trials.all(trial => trial.codes == trials[0].codes)
+  expect Set.of(trials.map(trial => "{trial.versions}")).size == 24
 }
 
 test "sorting the codes doesn't find a control" {
