@@ -37,8 +37,16 @@ pub fn Engineer.trials_rated(self, state: State, listener_id: Str) -> Int {
 }
 
 pub fn Engineer.cue_sheet(self, state: State, listener_id: Str) -> List<CuedTrial> {
+  spec dealt = state.trial_rows(@round_id, listener_id)
+  claim succeeds == (state.seats.row((@round_id, listener_id)) is not none)
+  claim if succeeds {
+    result.size == dealt.size and every at, (key, stored) in dealt {
+      stored.read(@reader) is some(trial) and result[at].shows(key.2, @round.plan, trial)
+    }
+  }
+
   if not state.seats.has((@round_id, listener_id)) { fail error.not_found() }
-  rows = state.trials.all().under((@round_id, listener_id)).to_list()
+  rows = state.trials_of(@round_id, listener_id)
   rows.map((((_, _, number), stored)) => sheet.cued(number, @round.plan, contents(stored, @reader)))
 }
 
@@ -113,6 +121,23 @@ pub fn Listener.trials(self, state: State) -> List<BlindTrial> {
 
 // Saves the scores for one trial, in place of any that the listener gave before.
 pub fn Listener.rate(self, edit state: State, number: Int, scores: Map<Text, Score>) -> BlindTrial {
+  spec wanted = (@round_id, @id, number)
+
+  // A score for each code is accepted while the round is open, and nothing else is.
+  claim succeeds
+    == (@round.status == :open
+      and (old state).trials.row(wanted)?.read(@reader) is some(dealt)
+      and scores.size == dealt.codes.size
+      and dealt.codes.all(code => scores.has(code)))
+
+  // Each is saved under its code, and no other trial is touched.
+  claim if succeeds {
+    state.trials.differs_only_at((old state).trials, wanted)
+      and state.trials.row(wanted)?.read(@reader) is some(saved)
+      and saved.scores is some(given)
+      and every at, code in saved.codes { scores.get(code) == given[at] }
+  }
+
   key = (@round_id, @id, number)
   stored = error.found(state.trials.get(key))
   @round.status.must_be(:open)

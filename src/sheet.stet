@@ -28,7 +28,23 @@ pub type Role = original | degraded | method
 pub data Cue { code: Text, role: Role, method: Text? = none }
 pub data CuedTrial is Json { number: Int, clip: Text, cues: List<Cue> }
 
+pub spec fn CuedTrial.shows(self, number: Int, plan: Plan, trial: Trial) -> Bool {
+  @number == number
+    and plan.clips.get(trial.clip)?.name == @clip
+    and @cues.size == trial.codes.size
+    and every at, shown in @cues {
+      shown.code == trial.codes[at] and match trial.versions[at] {
+        :original => shown.role == :original and shown.method is none
+        :degraded => shown.role == :degraded and shown.method is none
+        :method(method) => shown.role == :method and shown.method == plan.methods.get(method)
+      }
+    }
+}
+
 pub fn cued(number: Int, plan: Plan, trial: Trial) -> CuedTrial {
+  // What's played under a code is the version that its score will go to.
+  claim result.shows(number, plan, trial)
+
   CuedTrial {
     number,
     clip: plan.clips[trial.clip].name,
