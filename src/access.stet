@@ -1,11 +1,11 @@
 // Who may see and do what. Handlers look inside rows only through these functions.
 import error
 import server/private_rows { Private, Reader }
-import ./plan { Score }
+import ./plan { Plan, Score }
 import ./report { Report, Submission }
 import ./sheet { BlindTrial, CuedTrial }
-import ./state { are_ratings_of, contents, Round, Seat, State, Status }
-import ./trial { Rating }
+import ./state { are_ratings_of, contents, Round, Seat, State, Status, TrialKey }
+import ./trial { Rating, Trial }
 
 // Shows that the caller made this round.
 pub check Engineer { pub round_id: Text, pub round: Round, reader: Reader }
@@ -32,17 +32,28 @@ pub fn Engineer.seats(self, state: State) -> List<(Text, Seat)> {
 }
 
 pub fn Engineer.trials_rated(self, state: State, listener_id: Str) -> Int {
-  rows = state.trials.all().under((@round_id, listener_id)).values()
-  rows.count(stored => contents(stored, @reader).scores is not none)
+  claim result == state.trial_rows(@round_id, listener_id)
+    .count(row => row.1.read(@reader)?.scores is not none)
+
+  rows = state.trials_of(@round_id, listener_id)
+  rows.count(((_, stored)) => contents(stored, @reader).scores is not none)
+}
+
+pub spec fn are_cues_for(
+  cued: [CuedTrial],
+  rows: [(TrialKey, Private<Trial>)],
+  plan: Plan,
+  reader: Reader,
+) -> Bool {
+  cued.size == rows.size and every at, (key, stored) in rows {
+    stored.read(reader) is some(trial) and cued[at].shows(key.2, plan, trial)
+  }
 }
 
 pub fn Engineer.cue_sheet(self, state: State, listener_id: Str) -> List<CuedTrial> {
-  spec dealt = state.trial_rows(@round_id, listener_id)
   claim succeeds == (state.seats.row((@round_id, listener_id)) is not none)
   claim if succeeds {
-    result.size == dealt.size and every at, (key, stored) in dealt {
-      stored.read(@reader) is some(trial) and result[at].shows(key.2, @round.plan, trial)
-    }
+    are_cues_for(result, state.trial_rows(@round_id, listener_id), @round.plan, @reader)
   }
 
   if not state.seats.has((@round_id, listener_id)) { fail error.not_found() }
@@ -77,6 +88,9 @@ fn Engineer.ratings(self, state: State, listener_id: Str) -> List<Rating> {
 }
 
 pub fn Engineer.report(self, state: State) -> Report {
+  claim succeeds == (@round.status == :closed)
+  claim if succeeds { state.reports.row(@round_id)?.read(@reader) == result }
+
   @round.status.must_be(:closed)
   contents(state.reports.get(@round_id) else panic("a closed round has a report"), @reader)
 }

@@ -7,7 +7,7 @@ import server/store
 import server/verbs { Verbs }
 import ./access
 import ./sheet { CuedTrial }
-import ./state { database, Seat, SeatKey, TrialKey }
+import ./state { database, Seat, SeatKey, State, TrialKey }
 import ./trial { Trial }
 
 pub fn add_routes(edit router: http.Router<Text>) {
@@ -18,7 +18,7 @@ pub fn add_routes(edit router: http.Router<Text>) {
 
 // The name that the listener signed up with.
 data NewListener is Json { name: Text }
-data ListenerReply is Json { id: Text, name: Text, trials_rated: Int }
+pub data ListenerReply is Json { id: Text, name: Text, trials_rated: Int }
 
 fn enroll(caller: SignedIn<Text>, request: Request, id: Str, new: NewListener) -> Response {
   database.write(request, caller, (state, tx) => {
@@ -56,25 +56,30 @@ fn add_trials(edit rows: TrialTable, owner: Str, seat: SeatKey, dealt: [Trial]) 
   for at, new in dealt { rows.insert((seat.0, seat.1, at + 1), Private(owner, new)) }
 }
 
-data PanelReply is Json { listeners: List<ListenerReply> }
+pub data PanelReply is Json { listeners: List<ListenerReply> }
 
+// This and `show_cues` only pass their inputs to functions that secrecy.stet covers.
 fn list(caller: SignedIn<Text>, request: Request, id: Str) -> PanelReply {
-  database.read(request, state => {
-    engineer = access.engineer(state, caller.id, id)
-    PanelReply {
-      listeners: engineer.seats(state).map(((listener_id, seat)) => ListenerReply {
-        id: listener_id,
-        name: seat.name,
-        trials_rated: engineer.trials_rated(state, listener_id),
-      }),
-    }
-  })
+  database.read(request, state => list_reply(state, caller.id, id))
 }
 
-data CueSheet is Json { trials: List<CuedTrial> }
+pub fn list_reply(state: State, user_id: Str, id: Str) -> PanelReply {
+  engineer = access.engineer(state, user_id, id)
+  PanelReply {
+    listeners: engineer.seats(state).map(((listener_id, seat)) => ListenerReply {
+      id: listener_id,
+      name: seat.name,
+      trials_rated: engineer.trials_rated(state, listener_id),
+    }),
+  }
+}
+
+pub data CueSheet is Json { trials: List<CuedTrial> }
 
 fn show_cues(caller: SignedIn<Text>, request: Request, id: Str, listener: Str) -> CueSheet {
-  database.read(request, state => {
-    CueSheet { trials: access.engineer(state, caller.id, id).cue_sheet(state, listener) }
-  })
+  database.read(request, state => cues_reply(state, caller.id, id, listener))
+}
+
+pub fn cues_reply(state: State, user_id: Str, id: Str, listener_id: Str) -> CueSheet {
+  CueSheet { trials: access.engineer(state, user_id, id).cue_sheet(state, listener_id) }
 }

@@ -61,8 +61,19 @@ fn cue(plan: Plan, code: Str, version: Version) -> Cue {
 }
 
 // A cue sheet looks the same whatever the listener has scored.
-pub proof fn scores_are_hidden(number: Int, plan: Plan, one: Trial, other: Trial) {
+pub proof fn scores_are_hidden(
+  first: CuedTrial,
+  second: CuedTrial,
+  number: Int,
+  plan: Plan,
+  one: Trial,
+  other: Trial,
+) {
   require one.is_dealt_like(other)
+  require first.shows(number, plan, one), second.shows(number, plan, other)
 
-  claim cued(number, plan, one) == cued(number, plan, other)
+  claim identical(first, second)
+
+  prove every at, shown in first.cues { identical(shown, second.cues[at]) }
+  prove identical(first.cues, second.cues)
 }
