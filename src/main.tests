@@ -32,6 +32,7 @@ test "a new round is a draft, with the usual limits unless it gives its own" {
 test "a plan that can't be run is refused" {
   with_server(() => {
     eve = sign_up("eve")
+    id = draft_round(eve)
     mistakes: List<(Text, Text)> = [
       (`"vocoder", `, ""),
       (`"vocoder"`, `"WSOLA"`),
@@ -44,6 +45,7 @@ test "a plan that can't be run is refused" {
     ]
     for (right, wrong) in mistakes {
       expect eve.post("/rounds", sample_plan.replace(right, wrong)).status() == 400
+      expect eve.put("/rounds/{id}", sample_plan.replace(right, wrong)).status() == 400
     }
 
     expect eve.post("/rounds", `{"title":"a","methods":["a","b"],"clips":[]}`).status() == 400
@@ -317,6 +319,51 @@ test "scores that race with the closing are in the report exactly if they were a
       counted = report.int_at("listeners.{at}.screening.trials_rated")
       expect (replies[at].status(), counted) is (200, 1) | (409, 0)
     }
+  })
+}
+
+test "limits that race with the opening are fixed exactly if they were accepted" {
+  with_server(() => {
+    eve = sign_up("eve")
+    id = draft_round(eve)
+    strict = sample_plan.replace(`"clips"`, `"limits": {"original_at_least": 100}, "clips"`)
+    replies = simulate(only: [], () => tasks.map_index(2, at => {
+      if at == 0 { eve.put("/rounds/{id}", strict) } else { eve.post("/rounds/{id}/open", "") }
+    }))
+
+    round = eve.get("/rounds/{id}")
+    expect round.text_at("status") == "open" and round.body == replies[1].body
+    expect (replies[0].status(), round.int_at("plan.limits.original_at_least")) is (200, 100)
+      | (409, 90)
+  })
+}
+
+test "a listener who is enrolled twice at once is dealt one set of trials" {
+  with_server(() => {
+    (eve, ann) = (sign_up("eve"), sign_up("ann"))
+    id = open_round(eve)
+    replies = simulate(only: [], () => tasks.map_index(2, _ => enroll(eve, id, "ann")))
+    expect replies.map(reply => Int(reply.status())).sorted() == [201, 409]
+    expect ann.get("/listening/{id}").int_at("trials.size") == 3
+  })
+}
+
+test "whatever fails during the closing, the round stays open or has its whole report" {
+  with_server(() => {
+    eve = sign_up("eve")
+    id = open_round(eve)
+    ann = new_listener(eve, id, "ann")
+    for trial in cue_sheet(eve, id, "ann") {
+      _ = rate(ann, id, trial, (clip, version) => attentive_score(clip, version, 0))
+    }
+
+    closing = simulate(() => eve.post("/rounds/{id}/close", ""))
+    if eve.get("/rounds/{id}").text_at("status") == "open" {
+      expect closing.end is not :status(200)
+      expect eve.post("/rounds/{id}/close", "").status() == 200
+    }
+
+    expect eve.get("/rounds/{id}/report").json_at("comparisons.0.overall.mean") == "13.33"
   })
 }
 
