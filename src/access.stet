@@ -78,9 +78,7 @@ fn Engineer.ratings(self, state: State, listener_id: Str) -> List<Rating> {
 
   rows = state.trials_of(@round_id, listener_id)
   var ratings = List<Rating>()
-  for done, (_, stored) in rows {
-    invariant are_ratings_of(ratings, rows[..done], @reader)
-
+  for (_, stored) in rows {
     if contents(stored, @reader).rating() is some(rating) { ratings.push(rating) }
   }
 

@@ -164,21 +164,8 @@ fn pairs_among(methods: Size) -> List<Pair> {
   var pairs = List<Pair>()
   for first in 0..methods {
     invariant pairs.size * 2 == first * (2 * methods - first - 1)
-    invariant every i in 0..first {
-      every j in i + 1..methods { pairs.has((i, j)) }
-    }
 
-    spec earlier = pairs
-    for second in first + 1..methods {
-      invariant pairs.size == earlier.size + second - first - 1
-      invariant every i in 0..first {
-        every j in i + 1..methods { pairs.has((i, j)) }
-      }
-
-      invariant every j in first + 1..second { pairs.has((first, j)) }
-
-      pairs.push((first, second))
-    }
+    for second in first + 1..methods { pairs.push((first, second)) }
   }
 
   pairs

@@ -75,6 +75,7 @@ pub fn State.seats_in(self, round_id: Str) -> List<(SeatKey, Private<Seat>)> {
     any other in rows { identical(row, other) }
   }
 
+  // Both lists have the same rows, and are in the order of their keys.
   prove every j in 0..rows.size {
     every i in 0..j { rows[i].0 < rows[j].0 }
   }
@@ -108,6 +109,7 @@ pub fn State.trials_of(self, round_id: Str, listener_id: Str) -> List<(TrialKey,
     any other in rows { identical(row, other) }
   }
 
+  // Both lists have the same rows, and are in the order of their keys.
   prove every j in 0..rows.size {
     every i in 0..j { rows[i].0 < rows[j].0 }
   }

@@ -106,12 +106,6 @@ pub fn panel_hides_scores(
     as_many_are_rated(first, state, secret, id, listener, reader)
   }
 
-  prove if one is :replied(a) and other is :replied(b) {
-    a.listeners.size == b.listeners.size
-      and every at, entry in a.listeners { identical(entry, b.listeners[at]) }
-  }
-
-  prove if one is :replied(a) and other is :replied(b) { identical(a.listeners, b.listeners) }
   proof_only(identical(one, other))
 }
 
@@ -184,14 +178,7 @@ proof fn as_many_are_rated(
   prove every at, row in rows {
     (row.1.read(reader)?.scores is none) == (others[at].1.read(reader)?.scores is none)
   } by {
-    prove identical(first.trials.row(row.0), some(row.1))
-      and identical(second.trials.row(row.0), some(others[at].1))
-    if row.0 == secret.key {
-      prove identical(row.1, Private(secret.owner, secret.one))
-        and identical(others[at].1, Private(secret.owner, secret.other))
-    } else {
-      prove identical(row.1, others[at].1)
-    }
+    if row.0 != secret.key { prove identical(row.1, others[at].1) }
   }
 }
 

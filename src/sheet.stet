@@ -73,7 +73,4 @@ pub proof fn scores_are_hidden(
   require first.shows(number, plan, one), second.shows(number, plan, other)
 
   claim identical(first, second)
-
-  prove every at, shown in first.cues { identical(shown, second.cues[at]) }
-  prove identical(first.cues, second.cues)
 }
