@@ -18,6 +18,14 @@ pub data Comparison {
 type Scope = every_clip | only(List<Size>)
 
 fn Scope.has(self, clip: Size) -> Bool {
+  // The claims below call this too, so a slip here would otherwise change them with the code.
+  claim result
+    == if self is :only(clips) {
+      any listed in clips { listed == clip }
+    } else {
+      true
+    }
+
   match self {
     :every_clip => true
     :only(clips) => clips.has(clip)

@@ -196,6 +196,7 @@ proof fn cues_agree(
   require secret.separates(first, second)
   require access.are_cues_for(one, first.trial_rows(round_id, listener_id), plan, reader)
   require access.are_cues_for(other, second.trial_rows(round_id, listener_id), plan, reader)
+
   claim identical(one, other)
 
   rows_line_up(first, second, secret.key, round_id, listener_id)
