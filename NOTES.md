@@ -17,9 +17,11 @@
 
 ## Rules that must always hold
 1. A listener is set aside only by their ratings of the two controls, and never for a single miss.
-2. The limits, methods and clips don't change once the round has opened.
+   Every rating of every other listener counts.
+2. The limits, methods and clips don't change once the round has opened, and the report is made
+   under them.
 3. Every trial has the original, the degraded copy and each method exactly once.
-4. Nothing that a listener is sent tells them which version is behind a code.
+4. Nothing that a listener is sent, even a refusal, tells them which version is behind a code.
 5. No method is declared better when the range for the difference includes zero.
 6. Only a listener can give or change their scores, and only while the round is open. None is lost.
 7. The engineer sees no score or result until the round has closed, and the report is then final.

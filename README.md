@@ -79,24 +79,45 @@ above `degraded_at_most`. They're set aside if they miss at least two, and more 
 
 ## What's proved, and what's tested
 
-Proved, taking the store library on trust:
-- A listener is set aside exactly when their control scores fail the limits, and the comparisons are
-  made from the ratings of all the others. Each score goes back to the version behind its code.
-  Gathering the plan and each listener's trials from the store is only tested.
+Proved, taking the store library on trust. The proofs say nothing of a request that panics, or of
+how long one takes.
+- Whichever route saves a report, it's made from its round's stored plan and limits, and from every
+  trial that its listeners rated. Each score goes back to the version behind its code.
+- A listener is set aside exactly when their control scores fail those limits.
+- Every pair of methods is compared, overall and on each material. Each mean and range is worked
+  out from all the other listeners' ratings of those clips, whatever they thought of the methods.
+  That's by the formula for a paired t interval. The value of t, and how near the floating-point
+  answer is to the exact one, are only tested.
+- A verdict names a winner exactly when the published range excludes zero. A method is `best` only
+  if its range against each of the others is in its favor, and if there's such a method, one is
+  named. `reverses_on` has just the materials that are described above.
 - No route changes a plan once its round has opened, reopens a round, removes a listener or a
-  trial, or changes a report. Only its listener can score a trial, and only while the round is open.
-  These are also checked on every write.
+  trial, changes a report, or closes a round without a report that states its own limits. Only its
+  listener can score a trial, and only while the round is open. These are also checked on every
+  write.
+- While the round is open, a score for each of a trial's codes is accepted and saved under that
+  code, and no other trial changes. Reading the scores from the request is only tested.
 - Every trial has each of the plan's versions exactly once, under different codes, and a deal has
-  each clip once.
-- The listener's view of a trial is the same whichever versions are behind its codes, and the cue
-  sheet's is the same whatever was scored. That the routes send nothing more is only tested.
-- A verdict names a winner exactly when the published range excludes zero, and a method is `best`
-  only if its range against each other method that it was compared with is in its favor.
+  each clip once. The cue sheet names the version that each code's score will go to.
+- What a listener's three routes reply, refusals included, is the same whichever versions are
+  behind the codes. The engineer's list of listeners and cue sheets are the same whatever scores
+  were given, and the report can't be read before the closing. The proofs in src/secrecy.stet cover
+  the functions that make these replies. That the handlers pass them the real caller and add
+  nothing, and that no other route tells more, is only tested.
+
+Checked on every write, and tested:
+- A round has at most 200 listeners, and an engineer at most 1,000 rounds.
 
 Only tested:
-- The means and the ranges, against published values, a plain calculation and simulated panels.
-- That every pair is compared, and which materials are named.
-- That the shuffles are even, and that the codes don't follow the versions.
-- That nobody reaches another team's round, and that nobody else sees a score before the closing.
-- That accepted scores survive crashes, and are counted even when they race with the closing.
+- The value of t against published ones, and the ranges against a textbook and simulated panels.
+- The counts of trials and misses that the report gives for each listener.
+- That the shuffles are even and independent of each other, and that the codes don't follow the
+  versions.
+- That enrolling a listener saves the whole of their deal.
+- That a listener can't tell the methods' names or the limits.
+- That a plan with a repeated name is refused.
+- That nobody reaches another team's round, and that no other listener sees a score.
+- That accepted scores survive crashes, and are counted even when they race with the closing. A
+  crash doesn't leave a round half closed, and a plan that races with the opening is kept exactly
+  if it was accepted.
 - The largest round, of 200 listeners, 100 clips and 10 methods, on the built server.
