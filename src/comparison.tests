@@ -82,6 +82,13 @@ test "a method is best only if it beats every other" {
   expect best(plan, compare(plan, [])) is none
 }
 
+test "two listeners who happen to give the same lead don't make a method best" {
+  plan = plan_of(["a", "b"], ["voice"])
+  found = compare(plan, [[rating(0, [61, 60])], [rating(0, [41, 40])]])
+  expect found[0].overall.mean == 1 and found[0].overall.verdict == :undecided
+  expect best(plan, found) is none
+}
+
 // This works out each difference on its own, a trial at a time.
 fn plain_difference(
   panel: [List<Rating>],
