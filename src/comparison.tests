@@ -89,6 +89,30 @@ test "two listeners who happen to give the same lead don't make a method best" {
   expect best(plan, found) is none
 }
 
+// People score in whole numbers, and often in fives or tens, so their differences can tie. A risk
+// of 5% is 50 of these rounds, give or take 7.
+test "of methods that are equally good, one is declared better in at most about 5% of rounds" {
+  set_time_limit(2m)
+  (methods, listeners, step) = (each(2, 4, 10), each(2, 3, 4, 6, 12), each(1, 5, 10))
+  plan = plan_of(List.filled_by(methods, at => "method {at}"), ["voice"])
+  var rng = random.new(1), declared = 0
+  for _ in 0..1_000 {
+    var panel = List<List<Rating>>()
+    for _ in 0..listeners {
+      panel.push([rating(0, List.filled_by(methods, _ => middling_score(edit rng, step)))])
+    }
+
+    if compare(plan, panel).any(pair => pair.overall.verdict != :undecided) { declared += 1 }
+  }
+
+  expect declared < 80
+}
+
+// About 50, give or take 10, to the nearest `step`.
+fn middling_score(edit rng: random.Rng, step: Int) -> Score {
+  (((50 + 10 * rng.normal()) / F64(step)).round() * F64(step)).to_int_clamped(0, 100)
+}
+
 // This works out each difference on its own, a trial at a time.
 fn plain_difference(
   panel: [List<Rating>],
