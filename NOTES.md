@@ -10,8 +10,10 @@
   trials that they did rate count.
 - **Which uncertainty range?** Student's t at 95%, over each listener's own mean difference, and
   widened for the number of pairs of methods. It isn't widened again for the number of materials.
-  Should a verdict need a larger panel? Two listeners are enough today, and if their differences
-  happen to be equal, the range has no width.
+- **Should a verdict need a larger panel?** Two listeners are enough today, unless their differences
+  tie, which t would take for certainty. A tie counts only if the panel passes a sign test. So leads
+  of 30, 30 and 30 decide nothing, though 30, 30 and 31 do. A least size for every panel, such as 6,
+  would be more even, and would give small panels no verdicts at all.
 - **When does the order "reverse"?** Only when the ranges support both orders. A material whose mean
   merely has the other sign is shown with its range, but isn't named as a reversal.
 

@@ -70,8 +70,11 @@ above `degraded_at_most`. They're set aside if they miss at least two, and more 
 ```
 
 - `mean` is the first method's score minus the second's, averaged within each listener and then
-  over the listeners. `range` is a paired t interval, and is null with fewer than two listeners.
-  The ranges are widened so that all the pairs' overall ranges hold together with 95% confidence.
+  over the listeners. `range` is a paired t interval. The ranges are widened so that all the pairs'
+  overall ranges hold together with 95% confidence.
+- `range` is null with fewer than two listeners. It's also null if every listener has the very same
+  difference and there are few enough for that to be luck: under 6 with two methods, rising to under
+  11 with ten.
 - `verdict` is `first_better` or `second_better` if the range excludes zero, and else `undecided`.
 - `reverses_on` names each material whose winner is the overall loser. If the overall verdict is
   undecided, it names the materials that have opposite winners.
@@ -86,8 +89,8 @@ how long one takes.
 - A listener is set aside exactly when their control scores fail those limits.
 - Every pair of methods is compared, overall and on each material. Each mean and range is worked
   out from all the other listeners' ratings of those clips, whatever they thought of the methods.
-  That's by the formula for a paired t interval. The value of t, and how near the floating-point
-  answer is to the exact one, are only tested.
+  That's by the formula for a paired t interval. The value of t, how many listeners a tie needs, and
+  how near the floating-point answer is to the exact one, are only tested.
 - A verdict names a winner exactly when the published range excludes zero. A method is `best` only
   if its range against each of the others is in its favor, and if there's such a method, one is
   named. `reverses_on` has just the materials that are described above.
@@ -109,7 +112,8 @@ Checked on every write, and tested:
 - A round has at most 200 listeners, and an engineer at most 1,000 rounds.
 
 Only tested:
-- The value of t against published ones, and the ranges against a textbook and simulated panels.
+- The value of t against published ones, and the ranges against a textbook. In simulated rounds of
+  equally good methods, about 5% at most have a winner, even if the scores are all in tens.
 - The counts of trials and misses that the report gives for each listener.
 - That the shuffles are even and independent of each other, and that the codes don't follow the
   versions.

@@ -10,7 +10,8 @@ pub type Points = Decimal(2)
 pub data Range { low: Points, high: Points } where low <= high
 pub type Verdict = first_better | second_better | undecided
 
-// The first method's score minus the second's. A mean takes one listener, and a range takes two.
+// The first method's score minus the second's. A mean takes one listener, and a range takes at
+// least two.
 pub type Difference {
   pub readonly listeners: Size,
   pub readonly mean: Points?,
@@ -25,8 +26,10 @@ pub Difference is store.Row
 pub Difference is Json { writes_null = true }
 pub Difference is Equal
 
-// Holds the critical value for each number of listeners, from two up.
-pub type Estimator { critical_values: List<F64> }
+pub type Estimator {
+  critical_values: List<F64>,  // One for each number of listeners, from two up.
+  fewest_unanimous: Int,       // The smallest panel that's believed if its differences all tie.
+}
 
 // The more pairs there are, the likelier that one stands out by chance. So the risk is shared out
 // between them (Bonferroni's correction), and all of their ranges hold together at the stated
@@ -37,7 +40,32 @@ pub fn Estimator.new(most_listeners: Size, pairs: Int) -> Estimator {
   risk = F64(100 - confidence_percent) / 100 / F64(pairs)
   var critical_values = List<F64>()
   for degrees in 1..most_listeners { critical_values.push(student.critical_value(degrees, risk)) }
-  Estimator { critical_values }
+  Estimator { critical_values, fewest_unanimous: fewest_unanimous(risk) }
+}
+
+// The fewest listeners whose chance of all leaning the same way by luck is within the risk (the
+// sign test).
+fn fewest_unanimous(risk: F64) -> Int {
+  var listeners = 1, chance = 1.0
+  while chance > risk {
+    listeners += 1
+    chance /= 2
+  }
+
+  listeners
+}
+
+// Scores are coarse, so a few listeners often have the very same difference by chance. Student's t
+// would take that for certainty, and give a range with no width.
+fn Estimator.has_range(self, differences: [F64]) -> Bool {
+  // Listeners who differ at all get a range, and a small panel that ties never does.
+  claim if differences.size >= 2 and any lead in differences { lead != differences[0] } { result }
+  claim if differences.all(it => it == differences[0]) {
+    result == (differences.size >= max(2, @fewest_unanimous))
+  }
+
+  if differences.size < 2 { return false }
+  differences.size >= @fewest_unanimous or differences.any(it => it != differences[0])
 }
 
 spec fn mean_of(values: [F64]) -> F64 { math.sum(values) / F64(values.size) }
@@ -62,9 +90,9 @@ pub spec fn Estimator.gives(self, differences: [F64], found: Difference) -> Bool
   mean = mean_of(differences)
   found.mean == Points.from_float(mean, :half_even)
     and if found.range is some(range) {
-      @gives_range(differences, mean, range)
+      @has_range(differences) and @gives_range(differences, mean, range)
     } else {
-      differences.size == 1
+      not @has_range(differences)
     }
 }
 
@@ -72,7 +100,7 @@ pub spec fn Estimator.gives(self, differences: [F64], found: Difference) -> Bool
 // other.
 pub fn Estimator.estimate(self, differences: [F64]) -> Difference {
   claim result.listeners == differences.size
-  claim (result.range is none) == (differences.size < 2)
+  claim (result.range is not none) == @has_range(differences)
   claim @gives(differences, result)
 
   listeners = differences.size
@@ -82,7 +110,7 @@ pub fn Estimator.estimate(self, differences: [F64]) -> Difference {
 
   mean = math.sum(differences) / F64(listeners)
   prove identical(mean, mean_of(differences))
-  range: Range? = if listeners == 1 { none } else { @range_around(mean, differences) }
+  range: Range? = if @has_range(differences) { @range_around(mean, differences) } else { none }
   Difference { listeners, mean: to_points(mean, :half_even), range, verdict: verdict_for(range) }
 }
 

@@ -26,12 +26,29 @@ test "fewer than two listeners decide nothing" {
 }
 
 test "a range that touches zero decides nothing" {
-  for differences in [[0.0, 0.0], [0.001, 0.001], [-0.001, -0.001], [100.0, -100.0]] {
-    expect estimate(differences, pairs: each(1, 45)).verdict == :undecided
+  pairs = each(1, 45)
+  for lead in [0.0, 0.001, -0.001] {
+    found = estimate(List.filled(11, lead), pairs)
+    expect found.range is not none and found.verdict == :undecided
   }
 
-  expect estimate([0.01, 0.01]).verdict == :first_better
-  expect estimate([-0.01, -0.01]).verdict == :second_better
+  expect estimate([100.0, -100.0], pairs).verdict == :undecided
+  (ahead, behind) =
+    (estimate(List.filled(11, 0.015), pairs), estimate(List.filled(11, -0.015), pairs))
+  expect ahead.range?.low == 0.01 and ahead.verdict == :first_better
+  expect behind.range?.high == -0.01 and behind.verdict == :second_better
+}
+
+// Six listeners lean the same way by luck 1 time in 32, eight 1 in 128, and eleven 1 in 1,024.
+test "differences that all tie get a range only if the panel is too large to agree by luck" {
+  (pairs, fewest) = each((1, 6), (6, 8), (45, 11))
+  for listeners in 2..fewest {
+    found = estimate(List.filled(listeners, 10.0), pairs)
+    expect found.mean == 10 and found.range is none and found.verdict == :undecided
+  }
+
+  expect estimate(List.filled(fewest, 10.0), pairs).range == Range { low: 10, high: 10 }
+  expect estimate([10.0, 10.0, 11.0], pairs).range is not none
 }
 
 test "a lead that's enough for one pair may not be when there are three" {
