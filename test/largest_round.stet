@@ -6,33 +6,13 @@ import json { Json }
 import settings
 import tasks
 import web
-import /src/plan { Clip, max_clips, max_methods, Name, Plan }
+import /src/plan { max_methods }
 import /src/sheet { Cue, CuedTrial }
+import ./support/built { largest_plan, long_name, Made, sign_up, start }
 
 const listeners = 200
 
-data Login is Json { name: Text, password: Text }
-data Joined is Json { token: Text }
-data Made is Json { id: Text }
 data CueSheet is Json { trials: List<CuedTrial> }
-
-// Starts the server, and waits until it says that it's ready.
-fn start() -> exec.Child {
-  program = settings.program("PROGRAM") else panic("PROGRAM isn't set")
-  options = exec.Start { output: :pipe, error: :inherit, overrides: exec.any_environment() }
-  :started(server) = exec.start(program, options) else panic("the server didn't start")
-  if Exec.stream(server, :output)?.next() is none { panic("the server didn't start") }
-  server
-}
-
-fn sign_up(url: Url, name: Str) -> web.Client {
-  guest = web.Client { site: web.site(url) }
-  joined =
-    guest.post_json<Joined>("/join", json.encode(Login { name, password: "a long password" }))
-  web.Client { site: web.site(url), auth: web.bearer_from_secret(joined.token, url) }
-}
-
-fn long_name(number: Int) -> Name { number.zero_pad(2) + "🥁".repeat(78) }
 
 // Each method is 5 points ahead of the one before, except on the first clip, where it's 5 behind.
 // Every tenth listener can't find the original.
@@ -80,13 +60,7 @@ fn main() {
   url = settings.url("URL") else panic("URL isn't set")
   var server = start()
   engineer = sign_up(url, "eve")
-  plan = Plan {
-    title: long_name(0),
-    methods: List.filled_by(max_methods, at => long_name(at)),
-    clips: List.filled_by(max_clips, at => Clip { name: long_name(at), material: long_name(at) }),
-  }
-
-  id = engineer.post_json<Made>("/rounds", json.encode(plan)).id
+  id = engineer.post_json<Made>("/rounds", json.encode(largest_plan(max_methods))).id
   _ = engineer.post("/rounds/{id}/open", :empty)
 
   timed("rating", () => _ = tasks.map_index(listeners, 16, at => listen(url, engineer, id, at)))

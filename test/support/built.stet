@@ -1,0 +1,43 @@
+// Helpers for the scripts that run the built server.
+import exec
+import json { Json }
+import settings
+import web
+import /src/plan { Clip, max_clips, Name, Plan }
+
+data Login is Json { name: Text, password: Text }
+data Joined is Json { token: Text }
+pub data Made is Json { id: Text }
+
+// Starts the server, and waits until it says that it's ready.
+pub fn start(variables: List<exec.EnvVar> = []) -> exec.Child {
+  program = settings.program("PROGRAM") else panic("PROGRAM isn't set")
+  options = exec.Start {
+    output: :pipe,
+    error: :inherit,
+    settings: variables,
+    overrides: exec.any_environment(),
+  }
+
+  :started(server) = exec.start(program, options) else panic("the server didn't start")
+  if Exec.stream(server, :output)?.next() is none { panic("the server didn't start") }
+  server
+}
+
+pub fn sign_up(url: Url, name: Str) -> web.Client {
+  guest = web.Client { site: web.site(url) }
+  joined =
+    guest.post_json<Joined>("/join", json.encode(Login { name, password: "a long password" }))
+  web.Client { site: web.site(url), auth: web.bearer_from_secret(joined.token, url) }
+}
+
+pub fn long_name(number: Int) -> Name { number.zero_pad(2) + "🥁".repeat(78) }
+
+// It has the most clips, each of a different material, and the longest names.
+pub fn largest_plan(methods: Size) -> Plan {
+  Plan {
+    title: long_name(0),
+    methods: List.filled_by(methods, at => long_name(at)),
+    clips: List.filled_by(max_clips, at => Clip { name: long_name(at), material: long_name(at) }),
+  }
+}
