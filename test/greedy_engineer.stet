@@ -1,5 +1,5 @@
 // One engineer stores all that the built server lets them, and another team's round still has to
-// go on.
+// go on. That's tried for each thing that takes up room: plans, reports and trials.
 import exec
 import json
 import settings
@@ -13,23 +13,44 @@ fn open_round(engineer: web.Client, plan: Str) -> Text {
   id
 }
 
+fn enroll(engineer: web.Client, id: Str, name: Str) {
+  _ = engineer.post("/rounds/{id}/listeners", :json(json.object().put("name", name).finish()))
+}
+
 // Runs rounds until the server refuses something.
-fn hoard(engineer: web.Client, plan: Str) {
+fn hoard(engineer: web.Client, plan: Str, listeners: [Text]) {
   loop {
     id = open_round(engineer, plan)
+    for name in listeners { enroll(engineer, id, name) }
     _ = engineer.post("/rounds/{id}/close", :empty)
   }
 }
 
-fn main() {
-  url = settings.url("URL") else panic("URL isn't set")
-  server = start([exec.EnvVar { name: "STET_MEMORY", value: "512M" }])
+fn try_to_fill(url: Url, what: Literal, methods: Size, listeners: Size) {
+  server = start([
+    exec.EnvVar { name: "STET_MEMORY", value: "384M" },
+    exec.EnvVar { name: "DATA", value: "data-{what}" },
+  ])
   (eve, mal) = (sign_up(url, "eve"), sign_up(url, "mal"))
+  names = List.filled_by(listeners, at => "listener{at}")
+  for name in names { _ = sign_up(url, name) }
   plan = json.encode(largest_plan(max_methods))
   id = open_round(eve, plan)
 
-  hoard(mal, plan) catch e { Console.print("mal was stopped: {e}") }
+  hoard(mal, json.encode(largest_plan(methods)), names) catch e {
+    Console.print("mal was stopped from adding {what}: {e}")
+  }
+
+  enroll(eve, id, "mal")
   _ = eve.post("/rounds/{id}/close", :empty)
+  _ = open_round(eve, plan)
 
   if exec.stop(server, :term, 10s) is not :exited(0) { panic("the server didn't stop cleanly") }
+}
+
+fn main() {
+  url = settings.url("URL") else panic("URL isn't set")
+  try_to_fill(url, "trials", methods: 2, listeners: 40)
+  try_to_fill(url, "plans", methods: 3, listeners: 0)
+  try_to_fill(url, "reports", methods: max_methods, listeners: 0)
 }
