@@ -31,6 +31,9 @@
 ## Other rules
 - A round has 2 to 10 methods, 1 to 100 clips and at most 200 listeners. An engineer has at most
   1,000 rounds.
+- An engineer's rounds have at most 250,000 entries between them, which is ten of the largest. A
+  round has one for each clip and listener, and one for each clip and pair of methods. A plan or a
+  listener that would go over gets 409, but opening, scoring and closing never do.
 - A name has 1 to 80 characters, with no space at either end. Case doesn't tell two methods, clips
   or materials apart.
 - Scores are whole numbers. `degraded_at_most` has to be below `original_at_least`, and

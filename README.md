@@ -13,7 +13,9 @@ to play under each code, and has to keep it from the listeners.
     stet build && tmp/main
 
 It listens on 127.0.0.1:8080 and saves its data in data/. `HOST`, `PORT` and `DATA` change those,
-and `HOSTS` lists the names that it answers to. Anyone who can reach it can sign up.
+and `HOSTS` lists the names that it answers to. Anyone who can reach it can sign up, and each
+account can take up to about 200 MB of its memory for good. So keep it where only people whom you
+trust can reach it.
 
 This runs a round with one listener:
 
@@ -109,7 +111,8 @@ how long one takes.
   nothing, and that no other route tells more, is only tested.
 
 Checked on every write, and tested:
-- A round has at most 200 listeners, and an engineer at most 1,000 rounds.
+- A round has at most 200 listeners. An engineer has at most 1,000 rounds, and a limit on their
+  total size (see NOTES.md).
 
 Only tested:
 - The value of t against published ones, and the ranges against a textbook. In simulated rounds of
@@ -125,3 +128,4 @@ Only tested:
   crash doesn't leave a round half closed, and a plan that races with the opening is kept exactly
   if it was accepted.
 - The largest round, of 200 listeners, 100 clips and 10 methods, on the built server.
+- That one account can't fill a server that has 384 MB of memory.

@@ -1,5 +1,5 @@
 // The stored data, and the rules that every change to it has to pass.
-part gathering
+part gathering, quota
 
 import error
 import server/private_rows { Private, Reader }
@@ -160,6 +160,14 @@ pub State is saved_state.Stored {
       "an engineer has at most 1,000 rounds",
       within_quota,
       message: "You have too many rounds.",
+    )
+
+    within_room = rounds.all_changes(before.rounds, (id, _, _) => after.has_room_for(id, before))
+      and seats.all_changes(before.seats, ((id, _), _, _) => after.has_room_for(id, before))
+    tx.guard_rule(
+      "an engineer's rounds have at most 250,000 entries",
+      within_room,
+      message: "Your rounds take up too much room.",
     )
   }
 }

@@ -179,3 +179,68 @@ test "a round has at most 200 listeners" {
     state => for i in 0..201 { state.put_seat("{i}") },
   )
 }
+
+const no_room = "Your rounds take up too much room."
+
+fn plan_sized(methods: Size, clips: Size) -> Plan {
+  Plan {
+    title: "Stretch",
+    methods: List.filled_by(methods, at => "method {at}"),
+    clips: List.filled_by(clips, at => Clip { name: "clip {at}", material: "drums" }),
+  }
+}
+
+fn State.put_draft(edit self, id: Str, plan: Plan, owner: Str = "eve") {
+  @rounds.put(id, Private(owner, Round { plan }))
+}
+
+// Eve has this many of the largest rounds, of 24,500 entries each. Her round "r" is open, and has
+// 4,500 and no listeners.
+fn with_largest_rounds(count: Size) -> State {
+  plan = plan_sized(10, 100)
+  var state = State {}
+  state.rounds.put("r", Private("eve", Round { plan, status: :open }))
+  for id in 0..count {
+    state.rounds.put("{id}", Private("eve", Round { plan, status: :closed }))
+    for at in 0..200 {
+      state.seats.put(("{id}", "{at}"), Private("eve", Seat { name: "{at}" }))
+    }
+  }
+
+  state
+}
+
+test "an engineer has room for ten of the largest rounds" {
+  before = with_largest_rounds(9)
+  expect is_allowed(before, "eve", state => for at in 0..200 { state.put_seat("{at}") })
+}
+
+// There's room for 500 more.
+test "listeners, new plans and larger plans all count against their engineer's room" {
+  var before = with_largest_rounds(10)
+  expect is_allowed(before, "eve", state => for at in 0..5 { state.put_seat("{at}") })
+  expect broken_rule(before, "eve", state => for at in 0..6 { state.put_seat("{at}") }) == no_room
+
+  expect is_allowed(before, "eve", state => state.put_draft("s", plan_sized(5, 50)))
+  expect broken_rule(before, "eve", state => state.put_draft("s", plan_sized(5, 51))) == no_room
+  expect is_allowed(before, "bo", state => state.put_draft("s", plan_sized(10, 100), owner: "bo"))
+
+  before.put_draft("s", plan_sized(5, 50))
+  expect broken_rule(before, "eve", state => state.put_draft("s", plan_sized(6, 50))) == no_room
+  expect is_allowed(before, "eve", state => state.put_draft("s", plan_sized(2, 100)))
+}
+
+test "an engineer who is over the limit can still open, close and remove, and be sent scores" {
+  plan = plan_sized(10, 100)
+  var before = with_largest_rounds(11)
+  before.put_draft("s", plan)
+  before.put_seat("ann")
+  dealt = dealt_from(plan)
+  before.put_trial(dealt)
+
+  opened = Private("eve", Round { plan, status: :open })
+  expect is_allowed(before, "eve", state => state.rounds.put("s", opened))
+  expect is_allowed(before, "eve", state => state.rounds.remove("s"))
+  expect is_allowed(before, "ann", state => state.put_trial(rated(dealt, 50)))
+  expect is_allowed(before, "eve", state => state.move_round(:closed, plan))
+}
