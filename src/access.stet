@@ -12,11 +12,12 @@ pub check Engineer { pub round_id: Text, pub round: Round, reader: Reader }
 
 // Someone else's round gets 404, as if it didn't exist.
 pub fn engineer(state: State, user_id: Str, round_id: Str) -> Engineer {
+  claim succeeds == (state.rounds.row(round_id)?.owner == user_id)
   claim if succeeds {
     result.round_id == round_id
       and result.reader.owner == user_id
       and state.rounds.row(round_id) is some(stored)
-      and stored.owner == user_id
+      and stored.read(result.reader) == result.round
   }
 
   reader = private_rows.read_as(user_id)
@@ -98,10 +99,12 @@ pub fn Engineer.report(self, state: State) -> Report {
 pub check Listener { round_id: Text, id: Text, round: Round, reader: Reader }
 
 pub fn listener(state: State, user_id: Str, round_id: Str) -> Listener {
+  claim succeeds == (state.seats.row((round_id, user_id)) is not none)
   claim if succeeds {
     result.round_id == round_id
       and result.id == user_id
-      and state.seats.row((round_id, user_id)) is not none
+      and state.rounds.row(round_id) is some(stored)
+      and stored.read(result.reader) == result.round
   }
 
   if not state.seats.has((round_id, user_id)) { fail error.not_found() }

@@ -81,5 +81,12 @@ fn show_cues(caller: SignedIn<Text>, request: Request, id: Str, listener: Str) -
 }
 
 pub fn cues_reply(state: State, user_id: Str, id: Str, listener_id: Str) -> CueSheet {
+  // It's that listener's sheet, with the names from the round's stored plan.
+  spec reader = private_rows.read_as(user_id)
+  claim if succeeds {
+    state.rounds.row(id)?.read(reader) is some(round)
+      and access.are_cues_for(result.trials, state.trial_rows(id, listener_id), round.plan, reader)
+  }
+
   CueSheet { trials: access.engineer(state, user_id, id).cue_sheet(state, listener_id) }
 }
