@@ -57,6 +57,13 @@ test "a lead that's enough for one pair may not be when there are three" {
   expect estimate(differences, pairs: 3).verdict == :undecided
 }
 
+// The mean and its standard error are both 1, and t is from student.tests: 3.960786 and 4.518385.
+test "a range is widened by just as much as its number of pairs calls for" {
+  expect estimate(List.filled(4, 0.0) + [5.0], pairs: 3).range == Range { low: -2.97, high: 4.97 }
+  expect estimate(List.filled(10, 0.0) + [11.0], pairs: 45).range
+    == Range { low: -3.52, high: 5.52 }
+}
+
 // The count should be about 200, give or take 14.
 test "of two methods that are equally good, one is declared better 5% of the time" {
   listeners = each(2, 5, 20)
