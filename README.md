@@ -59,7 +59,8 @@ The two lists of rounds take `?limit=` and `?from=`, which is the `next` of the 
 
 A listener misses a trial by scoring the original below `original_at_least`, or the degraded copy
 above `degraded_at_most`. They're set aside if they miss at least two, and more than
-`max_missed_percent` of those that they rated. `listeners` has each one's counts.
+`max_missed_percent` of those that they rated. `listeners` has each one's counts. Someone who rated
+only one trial is always kept, and weighs as much as anyone else.
 
 `comparisons` has an entry like this for each pair of methods:
 
@@ -79,7 +80,8 @@ above `degraded_at_most`. They're set aside if they miss at least two, and more 
   11 with ten.
 - `verdict` is `first_better` or `second_better` if the range excludes zero, and else `undecided`.
 - `reverses_on` names each material whose winner is the overall loser. If the overall verdict is
-  undecided, it names the materials that have opposite winners.
+  undecided, it names the materials that have opposite winners. Each material has its own risk of a
+  false winner, so with dozens of materials, expect some to be named by chance.
 - `best`, at the top of the report, is the method that beats every other overall, or null.
 
 ## What's proved, and what's tested
@@ -108,7 +110,8 @@ how long one takes.
   behind the codes. The engineer's list of listeners and cue sheets are the same whatever scores
   were given, and the report can't be read before the closing. The proofs in src/secrecy.stet cover
   the functions that make these replies. That the handlers pass them the real caller and add
-  nothing, and that no other route tells more, is only tested.
+  nothing, that a listener is told nothing from the report, and that no other route tells more, is
+  only tested.
 
 Checked on every write, and tested:
 - A round has at most 200 listeners. An engineer has at most 1,000 rounds, and a limit on their

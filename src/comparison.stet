@@ -272,7 +272,7 @@ fn are_opposite(one: Verdict, other: Verdict) -> Bool {
 // A material reverses the order if its winner is the overall loser. Two materials with opposite
 // winners may cancel out and leave no overall loser, and then both are named.
 fn is_reversal(verdict: Verdict, overall: Verdict, materials: [OnMaterial]) -> Bool {
-  // Noise is never a reversal, and nor is agreeing with the overall order.
+  // An undecided material is never a reversal, and nor is one that agrees with the overall order.
   claim if result { verdict != :undecided and verdict != overall }
 
   // Going against the overall order always is.
