@@ -1,34 +1,14 @@
 # Notes
 
 ## Open questions about the spec
-- **Who may sign up, and who may run a round?** Anyone, today. So a few accounts can fill the
-  server's memory, after which no round can close until it's given more. A stranger can bury a
-  listener's real round under others of the same title, and an engineer can listen in their own
-  round from a second account. Invitations, or a list of engineers, would keep strangers out.
 - **How does a listener hear a coded version?** The spec registers clip names, so the service holds
   no audio. The engineer gets each listener's cue sheet, which says what to play under each code.
   The engineer therefore knows the codes, and can't be a listener in their own round.
-- **What is "repeatedly"?** At least two missed trials, and more than a share of the trials that the
-  listener rated. The engineer sets that share, and the scores that count as a miss. So a round with
-  one clip screens nobody. Should a round need more clips?
-- **What about a listener who doesn't finish?** Only control ratings may exclude anyone, so the
-  trials that they did rate count, with a whole listener's weight. Someone who rates one trial and
-  misses both controls is kept, and can turn nine others' lead of 12 ± 2 into 1 ± 25. The
-  alternative is a least number of trials, fixed with the limits, which would bend the spec's rule.
-- **Which uncertainty range?** Student's t at 95%, over each listener's own mean difference, and
-  widened for the number of pairs of methods. It isn't widened again for the number of materials.
-  So two equally good methods get a false reversal in under 2% of rounds with 5 materials, but about
-  15% with 20 and 80% with 100. Widening would stop that, and would miss more real reversals.
-- **Should a verdict need a larger panel?** Two listeners are enough today, unless their differences
-  tie, which t would take for certainty. A tie counts only if the panel passes a sign test. So leads
-  of 30, 30 and 30 decide nothing, though 30, 30 and 31 do. A least size for every panel, such as 6,
-  would be more even, and would give small panels no verdicts at all.
-- **When does the order "reverse"?** Only when the ranges support both orders. A material whose mean
-  merely has the other sign is shown with its range, but isn't named as a reversal.
 
 ## Rules that must always hold
 1. A listener is set aside only by their ratings of the two controls, and never for a single miss.
-   Every rating of every other listener counts.
+   Every rating of every other listener counts, and each trial counts as much as any other in a
+   mean.
 2. The limits, methods and clips don't change once the round has opened, and the report is made
    under them.
 3. Every trial has the original, the degraded copy and each method exactly once.
@@ -36,8 +16,12 @@
 5. No method is declared better when the range for the difference includes zero.
 6. Only a listener can give or change their scores, and only while the round is open. None is lost.
 7. The engineer sees no score or result until the round has closed, and the report is then final.
+8. Equally good methods get an overall winner in about 5% of rounds at most, even when listeners stop
+   early (up to about 8% in small, uneven panels). The same goes for a winner on any of the
+   materials.
 
 ## Other rules
+- Anyone who can reach the service may sign up and run a round. It's for a team's own network.
 - A round has 2 to 10 methods, 1 to 100 clips and at most 200 listeners. An engineer has at most
   1,000 rounds.
 - An engineer's rounds have at most 250,000 entries between them, which is ten of the largest. A
@@ -49,7 +33,28 @@
   `max_missed_percent` below 100, so the limits can't turn screening off.
 - A trial in which both controls were missed is one miss. A listener who rated nothing isn't set
   aside, and adds nothing.
-- Each listener has the same weight, however many trials they rated.
+- "Repeatedly" means at least two missed trials, and more than a share of the trials that the
+  listener rated. The engineer sets that share, and the scores that count as a miss.
+- There's no least panel size beyond the rule for ties, no least number of clips, and no least
+  number of trials. So a round with one clip screens nobody, and someone who rates one trial is
+  kept.
+- A difference, overall or on a material, comes from the n kept listeners who rated any of its
+  clips. Its mean is the mean lead over all of their trials of those clips.
+- For its standard error, the mean is worked out again without each listener in turn. The squares of
+  those means' distances from the unrounded mean are added up and multiplied by (n − 1) / n, and the
+  standard error is the square root.
+- Its range is the mean plus and minus t standard errors. Student's t has the panel's effective size
+  less one as its degrees of freedom, and never fewer than one. That size is the square of the total
+  number of trials over the sum of the squares of each listener's number, rounded to the nearest
+  whole number, a half going up.
+- An overall range takes a risk of 5% divided by the pairs of methods. A material's range takes 5%
+  divided by (pairs × materials), counting each material that the report lists, rated or not.
+- If the listeners' own mean leads all tie, there's a range only if n listeners pass a sign test at
+  that range's risk. So leads of 30, 30 and 30 decide nothing, though 30, 30 and 31 do.
+- The order "reverses" only when the ranges support both orders. A material whose mean merely has
+  the other sign is shown with its range, but isn't named as a reversal.
+- A report keeps the figures that it was saved with. A round gets the formula that's in force when
+  it closes, whenever it opened.
 - Listeners get the clips in an order of their own, and may rate them in any order.
 - A listener sees the round's title and the clips' names, but not its methods, limits or report.
 - A range's ends are rounded outward to hundredths before the verdict is taken.
