@@ -16,8 +16,8 @@
 5. No method is declared better when the range for the difference includes zero.
 6. Only a listener can give or change their scores, and only while the round is open. None is lost.
 7. The engineer sees no score or result until the round has closed, and the report is then final.
-8. Equally good methods get an overall winner in about 5% of rounds at most, even when listeners stop
-   early (up to about 8% in small, uneven panels). The same goes for a winner on any of the
+8. Equally good methods get an overall winner in about 5% of rounds at most, even when listeners
+   stop early (up to about 8% in small, uneven panels). The same goes for a winner on any of the
    materials.
 
 ## Other rules

@@ -60,7 +60,7 @@ The two lists of rounds take `?limit=` and `?from=`, which is the `next` of the 
 A listener misses a trial by scoring the original below `original_at_least`, or the degraded copy
 above `degraded_at_most`. They're set aside if they miss at least two, and more than
 `max_missed_percent` of those that they rated. `listeners` has each one's counts. Someone who rated
-only one trial is always kept, and weighs as much as anyone else.
+only one trial is always kept, but weighs only as much as that one trial.
 
 `comparisons` has an entry like this for each pair of methods:
 
@@ -72,17 +72,26 @@ only one trial is always kept, and weighs as much as anyone else.
  "materials": [{"material": "drums", "difference": {"listeners": 3, "mean": -19.00, "…": "…"}}]}
 ```
 
-- `mean` is the first method's score minus the second's, averaged within each listener and then
-  over the listeners. `range` is a paired t interval. The ranges are widened so that all the pairs'
-  overall ranges hold together with 95% confidence.
+- `listeners` counts the kept listeners who rated any of those clips.
+- `mean` is the first method's score minus the second's, averaged over all of their trials of those
+  clips. Each trial counts the same, so someone who rated ten has ten times the say of someone who
+  rated one.
+- `range` comes from how far the mean moves when each listener is left out in turn. If they all
+  rated equally many trials, it's the usual paired t interval. If one or two did most of the rating,
+  the panel is treated as hardly larger than that, and the range can be much wider. NOTES.md has the
+  formula. The ranges are widened so that all the pairs' overall ranges hold together with 95%
+  confidence.
 - `range` is null with fewer than two listeners. It's also null if every listener has the very same
-  difference and there are few enough for that to be luck: under 6 with two methods, rising to under
+  mean lead and there are few enough for that to be luck: under 6 with two methods, rising to under
   11 with ten.
 - `verdict` is `first_better` or `second_better` if the range excludes zero, and else `undecided`.
 - `reverses_on` names each material whose winner is the overall loser. If the overall verdict is
   undecided, it names the materials that have opposite winners. Each material has its own risk of a
   false winner, so with dozens of materials, expect some to be named by chance.
 - `best`, at the top of the report, is the method that beats every other overall, or null.
+
+The ranges speak for these clips, as they'd be heard by more listeners. They say nothing about other
+music, even of the same material.
 
 ## What's proved, and what's tested
 

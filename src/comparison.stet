@@ -1,6 +1,6 @@
 // Compares each pair of methods within each listener, over all the clips and on each material.
 import unicode
-import ./difference { Difference, Estimator, Verdict }
+import ./difference { Difference, Estimator, Tally, Verdict }
 import ./plan { Plan }
 import ./trial { Rating }
 
@@ -48,14 +48,15 @@ spec fn total(ratings: [Rating], method: Int) -> Int {
 // The positions of two methods in the plan.
 type Pair = (Size, Size)
 
-// How far each listener put the first method ahead of the second on these clips, on average.
-spec fn mean_leads(panel: [List<Rating>], scope: Scope, pair: Pair) -> [F64] {
+// How far each listener put the first method ahead of the second on these clips, in all, and over
+// how many trials.
+spec fn leads_in(panel: [List<Rating>], scope: Scope, pair: Pair) -> [Tally] {
   ratings_in(panel, scope).map(ratings => {
-    F64(total(ratings, pair.0) - total(ratings, pair.1)) / F64(ratings.size)
+    Tally { lead: total(ratings, pair.0) - total(ratings, pair.1), trials: ratings.size }
   })
 }
 
-// Whether the differences, overall and on each material, come from all of the panel's mean leads.
+// Whether the differences, overall and on each material, come from all of the panel's trials.
 spec fn Comparison.is_from(
   self,
   panel: [List<Rating>],
@@ -63,14 +64,11 @@ spec fn Comparison.is_from(
   materials: [Material],
   estimator: Estimator,
 ) -> Bool {
-  estimator.gives(mean_leads(panel, :every_clip, pair), @overall)
+  estimator.gives(leads_in(panel, :every_clip, pair), @overall)
     and @materials.size == materials.size
     and every at, material in materials {
       @materials[at].material == material.name
-        and estimator.gives(
-          mean_leads(panel, :only(material.clips), pair),
-          @materials[at].difference,
-        )
+        and estimator.gives(leads_in(panel, :only(material.clips), pair), @materials[at].difference)
     }
 }
 
@@ -128,8 +126,8 @@ pub fn compare(plan: Plan, panel: [List<Rating>]) -> List<Comparison> {
         and made.reverses_on == reversed_on(made.overall, made.materials)
     }
 
-    overall_leads = differences(on_all, pair)
-    prove identical(overall_leads, mean_leads(panel, :every_clip, pair))
+    overall_leads = tallies(on_all, pair)
+    prove identical(overall_leads, leads_in(panel, :every_clip, pair))
     overall = estimator.estimate(overall_leads)
 
     var on_materials = List<OnMaterial>()
@@ -137,11 +135,11 @@ pub fn compare(plan: Plan, panel: [List<Rating>]) -> List<Comparison> {
       invariant on_materials.size == at
       invariant every i, on in on_materials {
         on.material == materials[i].name
-          and estimator.gives(mean_leads(panel, :only(materials[i].clips), pair), on.difference)
+          and estimator.gives(leads_in(panel, :only(materials[i].clips), pair), on.difference)
       }
 
-      leads = differences(on_each[at], pair)
-      prove identical(leads, mean_leads(panel, :only(material.clips), pair))
+      leads = tallies(on_each[at], pair)
+      prove identical(leads, leads_in(panel, :only(material.clips), pair))
       on_materials.push(OnMaterial {
         material: material.name,
         difference: estimator.estimate(leads),
@@ -259,10 +257,13 @@ fn Totals.add(edit self, rating: Rating) {
   for at, score in rating.methods { @by_method[at] += score }
 }
 
-// Each listener's own mean difference, in which their harshness or generosity cancels out.
-fn differences(panel: [Totals], pair: Pair) -> List<F64> {
+// Each listener's own leads, in which their harshness or generosity cancels out.
+fn tallies(panel: [Totals], pair: Pair) -> List<Tally> {
   (first, second) = pair
-  panel.map(totals => F64(totals.by_method[first] - totals.by_method[second]) / F64(totals.trials))
+  panel.map(totals => Tally {
+    lead: totals.by_method[first] - totals.by_method[second],
+    trials: totals.trials,
+  })
 }
 
 fn are_opposite(one: Verdict, other: Verdict) -> Bool {

@@ -1,4 +1,6 @@
 import random
+import ./difference { Points, Range }
+import ./student
 import ./plan { Clip, Name, Score }
 import ./screening { Controls }
 
@@ -23,9 +25,10 @@ test "a steady lead shows through listeners who use different parts of the scale
   expect overall.mean == 6 and overall.verdict == :first_better
 }
 
-test "each listener counts once, however many trials they rated" {
+test "each trial counts once in the mean, and each listener once in the count" {
   found = compare_leads(["voice", "voice", "drums"], [[10, 10, 10], [40], []])
-  expect found.overall.listeners == 2 and found.overall.mean == 25
+  expect found.overall.listeners == 2 and found.overall.mean == 17.5
+  expect found.materials.map(on => on.difference.mean) == [20, 10]
   expect found.materials.map(on => Int(on.difference.listeners)) == [2, 1]
 }
 
@@ -113,21 +116,87 @@ fn middling_score(edit rng: random.Rng, step: Int) -> Score {
   (((50 + 10 * rng.normal()) / F64(step)).round() * F64(step)).to_int_clamped(0, 100)
 }
 
-// This works out each difference on its own, a trial at a time.
-fn plain_difference(
-  panel: [List<Rating>],
-  first: Int,
-  second: Int,
-  is_wanted: fn(Int) -> Bool,
-) -> Difference {
-  var means = List<F64>()
-  for ratings in panel {
-    leads =
-      ratings.filter(it => is_wanted(it.clip)).map(it => it.methods[first] - it.methods[second])
-    if not leads.is_empty() { means.push(F64(leads.sum()) / F64(leads.size)) }
+// Compares two equally good methods in 4,000 rounds, and returns the percentage that are `counted`.
+// Each listener rates their own number of clips. They have a taste of their own, which is what
+// makes an uneven panel hard, and it varies a little from trial to trial.
+fn percent_of_rounds(materials: List<Text>, trials: [Int], counted: fn(Comparison) -> Bool) -> F64 {
+  plan = plan_of(["a", "b"], materials)
+  clips = List.filled_by(materials.size, clip => clip)
+  var rng = random.new(1), count = 0
+  for _ in 0..4_000 {
+    var panel = List<List<Rating>>()
+    for rated in trials {
+      taste = middling_score(edit rng, 1)
+      panel.push(rng.sample(clips, rated).map(clip => rating(clip, [taste, 47 + rng.below(7)])))
+    }
+
+    if counted(compare(plan, panel)[0]) { count += 1 }
   }
 
-  Estimator(means.size, pairs: 6).estimate(means)
+  F64(count) / 40
+}
+
+// Each percentage is good to about 0.4 either way. The last three panels are small and uneven.
+test "listeners who stop early seldom give equally good methods an overall winner" {
+  set_time_limit(2m)
+  (trials, limit): (List<Int>, F64) = each(
+    (List.filled(10, 10) + [1, 1], 6.0),
+    (List.filled_by(10, at => at + 1), 6.0),
+    ([10] + List.filled(11, 1), 6.0),
+    ([10, 1], 6.0),
+    ([6, 1, 1, 1, 1], 8.5),
+    ([10, 10, 3], 8.5),
+    ([10, 10, 10, 1, 1, 1], 8.5),
+  )
+  percent =
+    percent_of_rounds(List.filled(10, "voice"), trials, pair => pair.overall.verdict != :undecided)
+  expect percent < limit
+}
+
+// A difference's listeners, mean and range.
+type Figures = (Int, Points?, Range?)
+
+fn figures(difference: Difference) -> Figures {
+  (difference.listeners, difference.mean, difference.range)
+}
+
+fn plain_mean(leads: [List<Int>]) -> F64 {
+  trials = leads.flat_map(own => own)
+  F64(trials.sum()) / F64(trials.size)
+}
+
+// This follows NOTES.md, a trial at a time, and shares only the value of t with the program.
+fn plain_figures(
+  panel: [List<Rating>],
+  pair: Pair,
+  risk: F64,
+  is_wanted: fn(Int) -> Bool,
+) -> Figures {
+  leads = panel
+    .map(
+      own => own.filter(it => is_wanted(it.clip)).map(it => it.methods[pair.0] - it.methods[pair.1])
+    )
+    .filter(own => not own.is_empty())
+  n = leads.size
+  if n == 0 { return (0, none, none) }
+
+  mean = plain_mean(leads)
+  is_tie = leads.all(own => plain_mean([own]) == plain_mean(leads[..1]))
+  if is_tie and 2 * F64(0.5).powi(n) > risk {
+    return (n, Points.from_float(mean, :half_even), none)
+  }
+
+  var squares = 0.0
+  for at in 0..n {
+    squares += (plain_mean(leads[..at] + leads[at + 1..]) - mean).powi(2)
+  }
+
+  size = F64(leads.sum(own => own.size).pow(2)) / F64(leads.sum(own => own.size.pow(2)))
+  degrees = max((size.round().to_int() else panic("no size")) - 1, 1)
+  margin = student.critical_value(degrees, risk) * (squares * F64(n - 1) / F64(n)).sqrt()
+  low = Points.from_float(mean - margin, :floor) else panic("too low")
+  high = Points.from_float(mean + margin, :ceiling) else panic("too high")
+  (n, Points.from_float(mean, :half_even), Range { low, high })
 }
 
 test "every pair and material matches a plain calculation" (seed: u32) {
@@ -142,11 +211,11 @@ test "every pair and material matches a plain calculation" (seed: u32) {
 
   found = compare(plan, panel)
   expect found.map(pair => pair.first + pair.second) == ["ab", "ac", "ad", "bc", "bd", "cd"]
-  for at, (first, second) in [(0, 1), (0, 2), (0, 3), (1, 2), (1, 3), (2, 3)] {
-    expect found[at].overall == plain_difference(panel, first, second, _ => true)
+  for at, pair in [(0, 1), (0, 2), (0, 3), (1, 2), (1, 3), (2, 3)] {
+    expect figures(found[at].overall) == plain_figures(panel, pair, 0.05 / 6, _ => true)
     for on in found[at].materials {
-      expect on.difference
-        == plain_difference(panel, first, second, clip => plan.clips[clip].material == on.material)
+      expect figures(on.difference)
+        == plain_figures(panel, pair, 0.05 / 6, clip => plan.clips[clip].material == on.material)
     }
   }
 }

@@ -26,8 +26,11 @@ pub Difference is store.Row
 pub Difference is Json { writes_null = true }
 pub Difference is Equal
 
+// One listener's leads for the first method over the second, added up over their trials.
+pub data Tally { lead: Int, trials: Int } where trials >= 1
+
 pub type Estimator {
-  critical_values: List<F64>,  // One for each number of listeners, from two up.
+  critical_values: List<F64>,  // One for each number of degrees of freedom, from one up.
   fewest_unanimous: Int,       // The smallest panel that's believed if its differences all tie.
 }
 
@@ -55,75 +58,106 @@ fn fewest_unanimous(risk: F64) -> Int {
   listeners
 }
 
-// Scores are coarse, so a few listeners often have the very same difference by chance. Student's t
+// Whether every listener has the same mean lead, however many trials it's from.
+spec fn all_tie(panel: [Tally]) -> Bool {
+  every one in panel { one.lead * panel[0].trials == panel[0].lead * one.trials }
+}
+
+// Scores are coarse, so a few listeners often have the very same mean lead by chance. Student's t
 // would take that for certainty, and give a range with no width.
-fn Estimator.has_range(self, differences: [F64]) -> Bool {
+fn Estimator.has_range(self, panel: [Tally]) -> Bool {
   // Listeners who differ at all get a range, and a small panel that ties never does.
-  claim if differences.size >= 2 and any lead in differences { lead != differences[0] } { result }
-  claim if differences.all(it => it == differences[0]) {
-    result == (differences.size >= max(2, @fewest_unanimous))
+  claim if panel.size >= 2 and not all_tie(panel) { result }
+  claim if all_tie(panel) { result == (panel.size >= max(2, @fewest_unanimous)) }
+
+  if panel.size < 2 { return false }
+  panel.size >= @fewest_unanimous
+    or panel.any(it => it.lead * panel[0].trials != panel[0].lead * it.trials)
+}
+
+// The mean lead over all of these listeners' trials.
+spec fn mean_of(panel: [Tally]) -> F64 {
+  F64(panel.sum(it => it.lead)) / F64(panel.sum(it => it.trials))
+}
+
+spec fn standard_error(panel: [Tally]) -> F64 {
+  distances = range_list(0, panel.size).map(at => mean_of(panel.without(at)) - mean_of(panel))
+  (math.sum(distances.map(it => it * it)) * F64(panel.size - 1) / F64(panel.size)).sqrt()
+}
+
+// Whether `size` is within a half of the panel's exact effective size. A half goes up.
+spec fn is_effective_size(size: Int, panel: [Tally]) -> Bool {
+  (trials, squares) = (panel.sum(it => it.trials), panel.sum(it => it.trials * it.trials))
+  (2 * size - 1) * squares <= 2 * trials * trials < (2 * size + 1) * squares
+}
+
+spec fn Estimator.gives_range(self, panel: [Tally], range: Range) -> Bool {
+  any size: Int {
+    is_effective_size(size, panel)
+      and @critical_values.get(max(size - 1, 1) - 1) is some(t)
+      and Points.from_float(mean_of(panel) - t * standard_error(panel), :floor) == range.low
+      and Points.from_float(mean_of(panel) + t * standard_error(panel), :ceiling) == range.high
   }
-
-  if differences.size < 2 { return false }
-  differences.size >= @fewest_unanimous or differences.any(it => it != differences[0])
 }
 
-spec fn mean_of(values: [F64]) -> F64 { math.sum(values) / F64(values.size) }
-
-spec fn standard_error(values: [F64], mean: F64) -> F64 {
-  squares = math.sum(values.map(it => (it - mean) * (it - mean)))
-  (squares / (F64(values.size) - 1) / F64(values.size)).sqrt()
-}
-
-spec fn Estimator.gives_range(self, differences: [F64], mean: F64, range: Range) -> Bool {
-  t = @critical_values.get(differences.size - 2) else return false
-  margin = t * standard_error(differences, mean)
-  Points.from_float(mean - margin, :floor) == range.low
-    and Points.from_float(mean + margin, :ceiling) == range.high
-}
-
-// Whether `found` is the paired t estimate from all of these differences.
-pub spec fn Estimator.gives(self, differences: [F64], found: Difference) -> Bool {
+// Whether `found` is the estimate from all of these listeners' trials.
+pub spec fn Estimator.gives(self, panel: [Tally], found: Difference) -> Bool {
   opaque
-  if found.listeners != differences.size { return false }
-  if differences.size == 0 { return found.mean is none and found.range is none }
-  mean = mean_of(differences)
-  found.mean == Points.from_float(mean, :half_even)
+  if found.listeners != panel.size { return false }
+  if panel.size == 0 { return found.mean is none and found.range is none }
+  found.mean == Points.from_float(mean_of(panel), :half_even)
     and if found.range is some(range) {
-      @has_range(differences) and @gives_range(differences, mean, range)
+      @has_range(panel) and @gives_range(panel, range)
     } else {
-      not @has_range(differences)
+      not @has_range(panel)
     }
 }
 
-// Takes one difference for each listener, since a listener's trials aren't independent of each
-// other.
-pub fn Estimator.estimate(self, differences: [F64]) -> Difference {
-  claim result.listeners == differences.size
-  claim (result.range is not none) == @has_range(differences)
-  claim @gives(differences, result)
+// Each trial counts as much as any other in the mean. The range comes from how the listeners
+// differ, since a listener's trials aren't independent of each other.
+pub fn Estimator.estimate(self, panel: [Tally]) -> Difference {
+  claim result.listeners == panel.size
+  claim (result.range is not none) == @has_range(panel)
+  claim @gives(panel, result)
 
-  listeners = differences.size
+  listeners = panel.size
   if listeners == 0 {
     return Difference { listeners, mean: none, range: none, verdict: :undecided }
   }
 
-  mean = math.sum(differences) / F64(listeners)
-  prove identical(mean, mean_of(differences))
-  range: Range? = if @has_range(differences) { @range_around(mean, differences) } else { none }
+  mean = F64(panel.sum(it => it.lead)) / F64(panel.sum(it => it.trials))
+  range: Range? = if @has_range(panel) { @range_around(mean, panel) } else { none }
   Difference { listeners, mean: to_points(mean, :half_even), range, verdict: verdict_for(range) }
 }
 
-fn Estimator.range_around(self, mean: F64, differences: [F64]) -> Range {
-  claim @gives_range(differences, mean, result)
+fn Estimator.range_around(self, mean: F64, panel: [Tally]) -> Range {
+  proved require identical(mean, mean_of(panel))
+  claim @gives_range(panel, result)
 
-  count = F64(differences.size)
-  variance = math.sum(differences.map(it => (it - mean) * (it - mean))) / (count - 1)
-  margin = @critical_values[differences.size - 2] * (variance / count).sqrt()
-  prove identical((variance / count).sqrt(), standard_error(differences, mean))
+  degrees = max(effective_size(panel) - 1, 1)
+  margin = @critical_values[degrees - 1] * jackknife_error(mean, panel)
 
   // Rounding outward can't take zero out of a range.
   Range { low: to_points(mean - margin, :floor), high: to_points(mean + margin, :ceiling) }
+}
+
+// The mean's standard error, from how far it moves when each listener is left out in turn.
+fn jackknife_error(mean: F64, panel: [Tally]) -> F64 {
+  proved require identical(mean, mean_of(panel))
+  claim identical(result, standard_error(panel))
+
+  (lead, trials) = (panel.sum(it => it.lead), panel.sum(it => it.trials))
+  distances = panel.map(it => F64(lead - it.lead) / F64(trials - it.trials) - mean)
+  (math.sum(distances.map(it => it * it)) * F64(panel.size - 1) / F64(panel.size)).sqrt()
+}
+
+// How many listeners the panel is worth, which is fewer than it has if some did most of the rating
+// (Kish's formula). It's worked out in whole numbers, so that an exact half always goes up.
+fn effective_size(panel: [Tally]) -> Int {
+  claim is_effective_size(result, panel)
+
+  (trials, squares) = (panel.sum(it => it.trials), panel.sum(it => it.trials * it.trials))
+  (2 * trials * trials + squares) / (2 * squares)
 }
 
 // This goes by the range as it's published, so that the two can't seem to disagree.

@@ -1,8 +1,21 @@
 import random
 
-fn estimate(differences: [F64], pairs: Int = 1) -> Difference {
-  Estimator(differences.size, pairs).estimate(differences)
+// Listeners with these mean leads, who all rated equally many trials.
+fn even_panel(means: [F64]) -> List<Tally> {
+  means.map(mean => Tally {
+    lead: (1000 * mean).round().to_int() else panic("too large"),
+    trials: 1000,
+  })
 }
+
+fn estimate(means: [F64], pairs: Int = 1) -> Difference {
+  Estimator(means.size, pairs).estimate(even_panel(means))
+}
+
+// A listener who has the same lead in each of their trials.
+fn steady(lead: Int, trials: Int) -> Tally { Tally { lead: lead * trials, trials } }
+
+fn weigh(panel: [Tally]) -> Difference { Estimator(panel.size, 1).estimate(panel) }
 
 // The extra hours of sleep in Student's paper of 1908, whose range is 0.7001 to 2.4599.
 test "the range matches the textbook's paired t interval" {
@@ -51,6 +64,26 @@ test "differences that all tie get a range only if the panel is too large to agr
   expect estimate([10.0, 10.0, 11.0], pairs).range is not none
 }
 
+test "a tie is between the listeners' own means, and counts each listener once" {
+  five = [steady(5, 100), steady(5, 1), steady(5, 2), steady(5, 3), steady(5, 1)]
+  expect weigh(five).range is none
+  expect weigh(five + [steady(5, 1)]).range == Range { low: 5, high: 5 }
+  expect weigh([Tally { lead: 1, trials: 3 }, Tally { lead: 11, trials: 33 }]).range is none
+  expect weigh([steady(10, 1), steady(5, 2)]).range is not none
+}
+
+// The effective size is 100 / 40.
+test "an effective size of two and a half gives t two degrees of freedom" {
+  found = weigh([steady(10, 6), steady(12, 1), steady(14, 1), steady(16, 1), steady(18, 1)])
+  expect json.encode(found)
+    == `{"listeners":5,"mean":12.00,"range":{"low":0.01,"high":23.99},"verdict":"first_better"}`
+}
+
+test "t has one degree of freedom when one listener did nearly all of the rating" {
+  expect json.encode(weigh([steady(10, 10), steady(21, 1)]))
+    == `{"listeners":2,"mean":11.00,"range":{"low":-79.30,"high":101.30},"verdict":"undecided"}`
+}
+
 test "a lead that's enough for one pair may not be when there are three" {
   differences = [2.0, 4.0, 6.0, 8.0, 14.0]
   expect estimate(differences, pairs: 1).verdict == :first_better
@@ -70,7 +103,7 @@ test "of two methods that are equally good, one is declared better 5% of the tim
   estimator = Estimator(20, pairs: 1)
   var rng = random.new(1), declared = 0
   for _ in 0..4_000 {
-    found = estimator.estimate(List.filled_by(listeners, _ => 10 * rng.normal()))
+    found = estimator.estimate(even_panel(List.filled_by(listeners, _ => 10 * rng.normal())))
     if found.verdict != :undecided { declared += 1 }
   }
 

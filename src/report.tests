@@ -1,3 +1,4 @@
+import ./difference { Range }
 import ./plan { Clip, Score }
 
 const two_clips = Plan {
@@ -34,4 +35,27 @@ test "a round in which nobody is left decides nothing" {
   report = analyze(two_clips, [submission("ann", 0, 90, 10), submission("bo", 0, 90, 10)])
   expect report.best is none and report.comparisons[0].overall.listeners == 0
   expect analyze(two_clips, []).comparisons == report.comparisons
+}
+
+test "a careless listener who rates one trial is kept, but weighs as one trial" {
+  plan = Plan {
+    title: "Stretch",
+    methods: ["a", "b"],
+    clips: List.filled_by(10, at => Clip { name: "clip {at}", material: "voice" }),
+  }
+
+  controls = Controls { original: 100, degraded: 10 }
+  nine = List.filled_by(9, at => Submission {
+    name: "listener {at}",
+    ratings: List.filled_by(10, clip => Rating { clip, controls, methods: [58 + at, 50] }),
+  })
+
+  alone = analyze(plan, nine).comparisons[0].overall
+  expect alone.mean == 12 and alone.range == Range { low: 9.89, high: 14.11 }
+
+  rating = Rating { clip: 0, controls: Controls { original: 0, degraded: 100 }, methods: [0, 100] }
+  report = analyze(plan, nine + [Submission { name: "careless", ratings: [rating] }])
+  expect not report.listeners[9].screening.set_aside and report.best == "a"
+  expect json.encode(report.comparisons[0].overall)
+    == `{"listeners":10,"mean":10.77,"range":{"low":7.21,"high":14.33},"verdict":"first_better"}`
 }
