@@ -79,15 +79,18 @@ only one trial is always kept, but weighs only as much as that one trial.
 - `range` comes from how far the mean moves when each listener is left out in turn. If they all
   rated equally many trials, it's the usual paired t interval. If one or two did most of the rating,
   the panel is treated as hardly larger than that, and the range can be much wider. NOTES.md has the
-  formula. The ranges are widened so that all the pairs' overall ranges hold together with 95%
-  confidence.
+  formula.
+- The more ranges there are, the likelier that one excludes zero by luck, so they're widened to
+  share a 5% risk. The overall ranges share it between the pairs of methods. The materials' ranges
+  share another 5% between every pair on every material in the plan, rated or not. So a plan with
+  many materials has wide ranges on each, and a small reversal may go unnamed.
 - `range` is null with fewer than two listeners. It's also null if every listener has the very same
-  mean lead and there are few enough for that to be luck: under 6 with two methods, rising to under
-  11 with ten.
+  mean lead and there are few enough for that to be luck. Overall, that's under 6 with two methods,
+  rising to under 11 with ten. On a material it rises further, to under 18 with ten methods and 100
+  materials.
 - `verdict` is `first_better` or `second_better` if the range excludes zero, and else `undecided`.
 - `reverses_on` names each material whose winner is the overall loser. If the overall verdict is
-  undecided, it names the materials that have opposite winners. Each material has its own risk of a
-  false winner, so with dozens of materials, expect some to be named by chance.
+  undecided, it names the materials that have opposite winners.
 - `best`, at the top of the report, is the method that beats every other overall, or null.
 
 The ranges speak for these clips, as they'd be heard by more listeners. They say nothing about other

@@ -62,13 +62,17 @@ spec fn Comparison.is_from(
   panel: [List<Rating>],
   pair: Pair,
   materials: [Material],
-  estimator: Estimator,
+  for_overall: Estimator,
+  for_material: Estimator,
 ) -> Bool {
-  estimator.gives(leads_in(panel, :every_clip, pair), @overall)
+  for_overall.gives(leads_in(panel, :every_clip, pair), @overall)
     and @materials.size == materials.size
     and every at, material in materials {
       @materials[at].material == material.name
-        and estimator.gives(leads_in(panel, :only(material.clips), pair), @materials[at].difference)
+        and for_material.gives(
+          leads_in(panel, :only(material.clips), pair),
+          @materials[at].difference,
+        )
     }
 }
 
@@ -85,6 +89,7 @@ pub fn compare(plan: Plan, panel: [List<Rating>]) -> List<Comparison> {
         pair,
         materials_of(plan),
         Estimator(panel.size, every_pair.size),
+        Estimator(panel.size, every_pair.size * materials_of(plan).size),
       )
   }
 
@@ -107,7 +112,8 @@ pub fn compare(plan: Plan, panel: [List<Rating>]) -> List<Comparison> {
 
   methods = plan.methods.size
   (pairs, materials) = (pairs_among(methods), materials_of(plan))
-  estimator = Estimator(panel.size, pairs.size)
+  for_overall = Estimator(panel.size, ranges: pairs.size)
+  for_material = Estimator(panel.size, ranges: pairs.size * materials.size)
   on_all = add_up(panel, methods, :every_clip)
   on_each = materials.map(material => add_up(panel, methods, :only(material.clips)))
   prove on_all.size == panel.count(ratings => not ratings.is_empty())
@@ -122,27 +128,27 @@ pub fn compare(plan: Plan, panel: [List<Rating>]) -> List<Comparison> {
       made.first == plan.methods[pairs[at].0]
         and made.second == plan.methods[pairs[at].1]
         and made.overall.listeners == on_all.size
-        and made.is_from(panel, pairs[at], materials, estimator)
+        and made.is_from(panel, pairs[at], materials, for_overall, for_material)
         and made.reverses_on == reversed_on(made.overall, made.materials)
     }
 
     overall_leads = tallies(on_all, pair)
     prove identical(overall_leads, leads_in(panel, :every_clip, pair))
-    overall = estimator.estimate(overall_leads)
+    overall = for_overall.estimate(overall_leads)
 
     var on_materials = List<OnMaterial>()
     for at, material in materials {
       invariant on_materials.size == at
       invariant every i, on in on_materials {
         on.material == materials[i].name
-          and estimator.gives(leads_in(panel, :only(materials[i].clips), pair), on.difference)
+          and for_material.gives(leads_in(panel, :only(materials[i].clips), pair), on.difference)
       }
 
       leads = tallies(on_each[at], pair)
       prove identical(leads, leads_in(panel, :only(material.clips), pair))
       on_materials.push(OnMaterial {
         material: material.name,
-        difference: estimator.estimate(leads),
+        difference: for_material.estimate(leads),
       })
     }
 

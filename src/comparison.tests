@@ -13,9 +13,11 @@ fn rating(clip: Size, methods: List<Score>) -> Rating {
   Rating { clip, controls: Controls { original: 100, degraded: 0 }, methods }
 }
 
+fn scores_apart(lead: Int) -> List<Score> { [50 - lead / 2 + lead, 50 - lead / 2] }
+
 // Compares two methods. Each listener has the first one's lead on each clip.
 fn compare_leads(materials: List<Text>, leads: List<List<Int>>) -> Comparison {
-  panel = leads.map(row => List.filled_by(row.size, clip => rating(clip, [50 + row[clip], 50])))
+  panel = leads.map(row => List.filled_by(row.size, clip => rating(clip, scores_apart(row[clip]))))
   compare(plan_of(["a", "b"], materials), panel)[0]
 }
 
@@ -65,6 +67,56 @@ test "materials that cancel out are both named, and one that stands alone isn't"
 
   alone = compare_leads(["voice", "drums"], [[40, -21], [-30, -20], [5, -22]])
   expect alone.overall.verdict == :undecided and alone.reverses_on.is_empty()
+}
+
+// The listeners, the mean, the range and the verdict.
+fn summary(difference: Difference) -> Text {
+  mean = difference.mean else return "nobody"
+  range = difference.range.map(it => "{it.low} to {it.high}") else "no range"
+  "{difference.listeners}: {mean}, {range}, {difference.verdict.name}"
+}
+
+fn Comparison.summaries(self) -> List<Text> { @materials.map(on => summary(on.difference)) }
+
+test "a material's range is widened for the number of materials, and the overall one isn't" {
+  found = compare_leads(
+    ["voice", "drums", "bass"],
+    [[60, -20, -2], [62, -22, -4], [64, -24, -6], [66, -26, -6]],
+  )
+  expect summary(found.overall) == "4: 11.83, 10.81 to 12.85, first_better"
+  expect found.summaries() == [
+    "4: 63.00, 56.73 to 69.27, first_better",
+    "4: -23.00, -29.27 to -16.73, second_better",
+    "4: -4.50, -9.15 to 0.15, undecided",
+  ]
+  expect found.reverses_on == ["drums"]
+}
+
+test "a listener's weight on a material is their number of trials of it" {
+  found = compare_leads(
+    ["voice", "voice", "drums", "drums"],
+    [[20, 30, -10, -14], [24, 28, -12, -10], [30, 26, -16, -12], [22, 20, -9], [40]],
+  )
+  expect summary(found.overall) == "5: 9.81, 2.38 to 17.25, first_better"
+  expect found.summaries()
+    == ["5: 26.67, 19.13 to 34.21, first_better", "4: -11.86, -15.62 to -8.09, second_better"]
+  expect best(plan_of(["a", "b"], ["voice"]), [found]) == "a" and found.reverses_on == ["drums"]
+}
+
+test "a material that nobody rated takes a share of the risk, and a second spelling doesn't" {
+  leads: List<List<Int>> = [[60], [62], [64], [66]]
+  expect compare_leads(["voice", "drums", "bass", "Drums"], leads).summaries()
+    == ["4: 63.00, 56.73 to 69.27, first_better", "nobody", "nobody"]
+}
+
+test "a tie on a material has to pass the sign test at the material's risk" {
+  six = compare_leads(["voice", "drums"], List.filled(6, [5, 5]))
+  expect summary(six.overall) == "6: 5.00, 5.00 to 5.00, first_better"
+  expect best(plan_of(["a", "b"], ["voice", "drums"]), [six]) == "a"
+  expect six.summaries() == List.filled(2, "6: 5.00, no range, undecided")
+
+  seven = compare_leads(["voice", "drums"], List.filled(7, [5, 5]))
+  expect seven.summaries() == List.filled(2, "7: 5.00, 5.00 to 5.00, first_better")
 }
 
 test "a method is best only if it beats every other" {
@@ -117,8 +169,8 @@ fn middling_score(edit rng: random.Rng, step: Int) -> Score {
 }
 
 // Compares two equally good methods in 4,000 rounds, and returns the percentage that are `counted`.
-// Each listener rates their own number of clips. They have a taste of their own, which is what
-// makes an uneven panel hard, and it varies a little from trial to trial.
+// Each listener rates their own number of clips. They have their own taste in each material, which
+// is what makes an uneven panel hard, and it varies a little from trial to trial.
 fn percent_of_rounds(materials: List<Text>, trials: [Int], counted: fn(Comparison) -> Bool) -> F64 {
   plan = plan_of(["a", "b"], materials)
   clips = List.filled_by(materials.size, clip => clip)
@@ -126,8 +178,9 @@ fn percent_of_rounds(materials: List<Text>, trials: [Int], counted: fn(Compariso
   for _ in 0..4_000 {
     var panel = List<List<Rating>>()
     for rated in trials {
-      taste = middling_score(edit rng, 1)
-      panel.push(rng.sample(clips, rated).map(clip => rating(clip, [taste, 47 + rng.below(7)])))
+      taste = Map.of(materials, material => (material, middling_score(edit rng, 1)))
+      panel.push(rng.sample(clips, rated)
+        .map(clip => rating(clip, [taste[materials[clip]], 47 + rng.below(7)])))
     }
 
     if counted(compare(plan, panel)[0]) { count += 1 }
@@ -150,6 +203,22 @@ test "listeners who stop early seldom give equally good methods an overall winne
   )
   percent =
     percent_of_rounds(List.filled(10, "voice"), trials, pair => pair.overall.verdict != :undecided)
+  expect percent < limit
+}
+
+test "equally good methods seldom have a winner on any material, however many there are" {
+  set_time_limit(2m)
+  (materials, clips) = each((8, 8), (20, 20), (4, 20))
+  (trials, limit): (List<Int>, F64) = each(
+    (List.filled(12, clips), 6.0),
+    (List.filled_by(12, at => (clips * (at + 1)).ceil_div(12)), 6.0),
+    ([clips, clips, clips, clips / 3], 8.5),
+  )
+  percent = percent_of_rounds(
+    List.filled_by(clips, at => "material {at % materials}"),
+    trials,
+    pair => pair.materials.any(on => on.difference.verdict != :undecided),
+  )
   expect percent < limit
 }
 
@@ -213,9 +282,10 @@ test "every pair and material matches a plain calculation" (seed: u32) {
   expect found.map(pair => pair.first + pair.second) == ["ab", "ac", "ad", "bc", "bd", "cd"]
   for at, pair in [(0, 1), (0, 2), (0, 3), (1, 2), (1, 3), (2, 3)] {
     expect figures(found[at].overall) == plain_figures(panel, pair, 0.05 / 6, _ => true)
+    risk = 0.05 / F64(6 * Set.of(plan.clips.map(clip => clip.material)).size)
     for on in found[at].materials {
       expect figures(on.difference)
-        == plain_figures(panel, pair, 0.05 / 6, clip => plan.clips[clip].material == on.material)
+        == plain_figures(panel, pair, risk, clip => plan.clips[clip].material == on.material)
     }
   }
 }

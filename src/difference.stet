@@ -34,13 +34,12 @@ pub type Estimator {
   fewest_unanimous: Int,       // The smallest panel that's believed if its differences all tie.
 }
 
-// The more pairs there are, the likelier that one stands out by chance. So the risk is shared out
-// between them (Bonferroni's correction), and all of their ranges hold together at the stated
-// confidence.
-pub fn Estimator.new(most_listeners: Size, pairs: Int) -> Estimator {
-  require pairs >= 1
+// The more ranges there are, the likelier that one stands out by chance. So the risk is shared out
+// between them (Bonferroni's correction), and they all hold together at the stated confidence.
+pub fn Estimator.new(most_listeners: Size, ranges: Int) -> Estimator {
+  require ranges >= 1
 
-  risk = F64(100 - confidence_percent) / 100 / F64(pairs)
+  risk = F64(100 - confidence_percent) / 100 / F64(ranges)
   var critical_values = List<F64>()
   for degrees in 1..most_listeners { critical_values.push(student.critical_value(degrees, risk)) }
   Estimator { critical_values, fewest_unanimous: fewest_unanimous(risk) }

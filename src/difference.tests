@@ -8,8 +8,8 @@ fn even_panel(means: [F64]) -> List<Tally> {
   })
 }
 
-fn estimate(means: [F64], pairs: Int = 1) -> Difference {
-  Estimator(means.size, pairs).estimate(even_panel(means))
+fn estimate(means: [F64], ranges: Int = 1) -> Difference {
+  Estimator(means.size, ranges).estimate(even_panel(means))
 }
 
 // A listener who has the same lead in each of their trials.
@@ -52,16 +52,17 @@ test "a range that touches zero decides nothing" {
   expect behind.range?.high == -0.01 and behind.verdict == :second_better
 }
 
-// Six listeners lean the same way by luck 1 time in 32, eight 1 in 128, and eleven 1 in 1,024.
+// Six listeners lean the same way by luck 1 time in 32, eight 1 in 128, eleven 1 in 1,024, and
+// eighteen 1 in 131,072.
 test "differences that all tie get a range only if the panel is too large to agree by luck" {
-  (pairs, fewest) = each((1, 6), (6, 8), (45, 11))
+  (ranges, fewest) = each((1, 6), (6, 8), (45, 11), (4_500, 18))
   for listeners in 2..fewest {
-    found = estimate(List.filled(listeners, 10.0), pairs)
+    found = estimate(List.filled(listeners, 10.0), ranges)
     expect found.mean == 10 and found.range is none and found.verdict == :undecided
   }
 
-  expect estimate(List.filled(fewest, 10.0), pairs).range == Range { low: 10, high: 10 }
-  expect estimate([10.0, 10.0, 11.0], pairs).range is not none
+  expect estimate(List.filled(fewest, 10.0), ranges).range == Range { low: 10, high: 10 }
+  expect estimate([10.0, 10.0, 11.0], ranges).range is not none
 }
 
 test "a tie is between the listeners' own means, and counts each listener once" {
@@ -86,21 +87,21 @@ test "t has one degree of freedom when one listener did nearly all of the rating
 
 test "a lead that's enough for one pair may not be when there are three" {
   differences = [2.0, 4.0, 6.0, 8.0, 14.0]
-  expect estimate(differences, pairs: 1).verdict == :first_better
-  expect estimate(differences, pairs: 3).verdict == :undecided
+  expect estimate(differences, ranges: 1).verdict == :first_better
+  expect estimate(differences, ranges: 3).verdict == :undecided
 }
 
 // The mean and its standard error are both 1, and t is from student.tests: 3.960786 and 4.518385.
 test "a range is widened by just as much as its number of pairs calls for" {
-  expect estimate(List.filled(4, 0.0) + [5.0], pairs: 3).range == Range { low: -2.97, high: 4.97 }
-  expect estimate(List.filled(10, 0.0) + [11.0], pairs: 45).range
+  expect estimate(List.filled(4, 0.0) + [5.0], ranges: 3).range == Range { low: -2.97, high: 4.97 }
+  expect estimate(List.filled(10, 0.0) + [11.0], ranges: 45).range
     == Range { low: -3.52, high: 5.52 }
 }
 
 // The count should be about 200, give or take 14.
 test "of two methods that are equally good, one is declared better 5% of the time" {
   listeners = each(2, 5, 20)
-  estimator = Estimator(20, pairs: 1)
+  estimator = Estimator(20, ranges: 1)
   var rng = random.new(1), declared = 0
   for _ in 0..4_000 {
     found = estimator.estimate(even_panel(List.filled_by(listeners, _ => 10 * rng.normal())))

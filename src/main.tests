@@ -5,6 +5,7 @@ import server/access_test { Customer }
 import server/request_search
 import server/scenarios { anonymous, kill, Reply, start, TestClient }
 import server/two_worlds
+import ./plan { Clip, Plan }
 import ./sheet { CuedTrial }
 import ./scenes {
   cue_sheet, draft_round, enroll, new_listener, open_round, put_scores, rate, sample_plan, sign_up,
@@ -239,6 +240,40 @@ test "the report sets aside a careless listener, picks the best method and names
     kill()
     start([])
     expect eve.get("/rounds/{id}/report").body == report.body
+  })
+}
+
+// The risk is shared between 4,500 ranges, and t has one degree of freedom.
+test "a round closes even with the widest ranges that there can be" {
+  set_time_limit(2m)
+  plan = Plan {
+    title: "Stretch",
+    methods: List.filled_by(10, at => "method {at}"),
+    clips: List.filled_by(100, at => Clip { name: "clip {at}", material: "material {at}" }),
+  }
+
+  with_server(() => {
+    eve = sign_up("eve")
+    id = open_round(eve, json.encode(plan))
+    for (name, favorite) in [("ann", "method 0"), ("bo", "method 1")] {
+      listener = new_listener(eve, id, name)
+      for trial in cue_sheet(eve, id, name) {
+        _ = rate(listener, id, trial, (_, version) => match version {
+          "original" => 100
+          "degraded" => 10
+          else => if version == favorite { 100 } else { 0 }
+        })
+      }
+    }
+
+    expect eve.post("/rounds/{id}/close", "").status() == 200
+    report = eve.get("/rounds/{id}/report")
+    expect report.json_at("comparisons.0.overall.range") == `{"low":-57295.73,"high":57295.73}`
+    for at in [0, 99] {
+      found = "comparisons.0.materials.{at}.difference"
+      expect report.json_at("{found}.range") == `{"low":-5729577.96,"high":5729577.96}`
+      expect report.text_at("{found}.verdict") == "undecided"
+    }
   })
 }
 
