@@ -48,12 +48,24 @@ spec fn total(ratings: [Rating], method: Int) -> Int {
 // The positions of two methods in the plan.
 type Pair = (Size, Size)
 
-// How far each listener put the first method ahead of the second on these clips, in all, and over
-// how many trials.
-spec fn leads_in(panel: [List<Rating>], scope: Scope, pair: Pair) -> [Tally] {
-  ratings_in(panel, scope).map(ratings => {
-    Tally { lead: total(ratings, pair.0) - total(ratings, pair.1), trials: ratings.size }
-  })
+// Whether each listener's tally has all of their ratings' leads for the first method.
+spec fn are_tallies_of(leads: [Tally], panel: [[Rating]], pair: Pair) -> Bool {
+  leads.size == panel.size and every at, one in leads {
+    one.trials == panel[at].size and one.lead == total(panel[at], pair.0) - total(panel[at], pair.1)
+  }
+}
+
+// Whether `found` is the estimate from every one of these ratings.
+spec fn is_estimate(
+  found: Difference,
+  panel: [[Rating]],
+  pair: Pair,
+  estimator: Estimator,
+) -> Bool {
+  opaque
+  any leads: List<Tally> {
+    are_tallies_of(leads, panel, pair) and estimator.gives(leads, found)
+  }
 }
 
 // Whether the differences, overall and on each material, come from all of the panel's trials.
@@ -65,13 +77,15 @@ spec fn Comparison.is_from(
   for_overall: Estimator,
   for_material: Estimator,
 ) -> Bool {
-  for_overall.gives(leads_in(panel, :every_clip, pair), @overall)
+  is_estimate(@overall, ratings_in(panel, :every_clip), pair, for_overall)
     and @materials.size == materials.size
     and every at, material in materials {
       @materials[at].material == material.name
-        and for_material.gives(
-          leads_in(panel, :only(material.clips), pair),
+        and is_estimate(
           @materials[at].difference,
+          ratings_in(panel, :only(material.clips)),
+          pair,
+          for_material,
         )
     }
 }
@@ -133,23 +147,28 @@ pub fn compare(plan: Plan, panel: [List<Rating>]) -> List<Comparison> {
     }
 
     overall_leads = tallies(on_all, pair)
-    prove identical(overall_leads, leads_in(panel, :every_clip, pair))
+    prove are_tallies_of(overall_leads, ratings_in(panel, :every_clip), pair)
     overall = for_overall.estimate(overall_leads)
+    prove is_estimate(overall, ratings_in(panel, :every_clip), pair, for_overall)
 
     var on_materials = List<OnMaterial>()
     for at, material in materials {
       invariant on_materials.size == at
       invariant every i, on in on_materials {
         on.material == materials[i].name
-          and for_material.gives(leads_in(panel, :only(materials[i].clips), pair), on.difference)
+          and is_estimate(
+            on.difference,
+            ratings_in(panel, :only(materials[i].clips)),
+            pair,
+            for_material,
+          )
       }
 
       leads = tallies(on_each[at], pair)
-      prove identical(leads, leads_in(panel, :only(material.clips), pair))
-      on_materials.push(OnMaterial {
-        material: material.name,
-        difference: for_material.estimate(leads),
-      })
+      prove are_tallies_of(leads, ratings_in(panel, :only(material.clips)), pair)
+      difference = for_material.estimate(leads)
+      prove is_estimate(difference, ratings_in(panel, :only(material.clips)), pair, for_material)
+      on_materials.push(OnMaterial { material: material.name, difference })
     }
 
     comparisons.push(Comparison {
@@ -198,6 +217,17 @@ fn materials_of(plan: Plan) -> List<Material> {
     }
   }
 
+  // Their number widens the ranges, so none is made up or listed twice.
+  claim every material in result {
+    any clip in plan.clips { clip.material == material.name }
+  }
+
+  claim every j, material in result {
+    every i in 0..j {
+      unicode.name_key(result[i].name) != unicode.name_key(material.name)
+    }
+  }
+
   var by_key = Map<Text, Material>()
   for at, clip in plan.clips {
     invariant every i in 0..at { by_key.has(unicode.name_key(plan.clips[i].material)) }
@@ -205,6 +235,10 @@ fn materials_of(plan: Plan) -> List<Material> {
       unicode.name_key(material.name) == key and every i, other in plan.clips {
         material.clips.has(i) == (i < at and unicode.name_key(other.material) == key)
       }
+    }
+
+    invariant every _, material in by_key {
+      any other in plan.clips { other.material == material.name }
     }
 
     key = unicode.name_key(clip.material)

@@ -74,14 +74,27 @@ fn Estimator.has_range(self, panel: [Tally]) -> Bool {
     or panel.any(it => it.lead * panel[0].trials != panel[0].lead * it.trials)
 }
 
-// The mean lead over all of these listeners' trials.
-spec fn mean_of(panel: [Tally]) -> F64 {
-  F64(panel.sum(it => it.lead)) / F64(panel.sum(it => it.trials))
+// A claim's sums have no limit. The code would panic on one that's too large for an Int.
+spec fn as_float(sum: Int) -> F64 {
+  if Int.min_value() <= sum <= Int.max_value() { F64(sum) } else { F64.infinity() }
 }
 
-spec fn standard_error(panel: [Tally]) -> F64 {
-  distances = range_list(0, panel.size).map(at => mean_of(panel.without(at)) - mean_of(panel))
-  (math.sum(distances.map(it => it * it)) * F64(panel.size - 1) / F64(panel.size)).sqrt()
+// The mean lead over all of these listeners' trials.
+spec fn mean_of(panel: [Tally]) -> F64 {
+  as_float(panel.sum(it => it.lead)) / as_float(panel.sum(it => it.trials))
+}
+
+// For each listener, the square of how far the mean moves without them.
+spec fn squared_moves(panel: [Tally]) -> [F64] {
+  range_list(0, panel.size).map(at => {
+    distance = mean_of(panel.without(at)) - mean_of(panel)
+    distance * distance
+  })
+}
+
+spec fn standard_error(squares: [F64]) -> F64 {
+  opaque
+  (math.sum(squares) * (F64(squares.size) - 1) / F64(squares.size)).sqrt()
 }
 
 // Whether `size` is within a half of the panel's exact effective size. A half goes up.
@@ -91,11 +104,12 @@ spec fn is_effective_size(size: Int, panel: [Tally]) -> Bool {
 }
 
 spec fn Estimator.gives_range(self, panel: [Tally], range: Range) -> Bool {
+  (mean, error) = (mean_of(panel), standard_error(squared_moves(panel)))
   any size: Int {
     is_effective_size(size, panel)
       and @critical_values.get(max(size - 1, 1) - 1) is some(t)
-      and Points.from_float(mean_of(panel) - t * standard_error(panel), :floor) == range.low
-      and Points.from_float(mean_of(panel) + t * standard_error(panel), :ceiling) == range.high
+      and Points.from_float(mean - t * error, :floor) == range.low
+      and Points.from_float(mean + t * error, :ceiling) == range.high
   }
 }
 
@@ -104,11 +118,12 @@ pub spec fn Estimator.gives(self, panel: [Tally], found: Difference) -> Bool {
   opaque
   if found.listeners != panel.size { return false }
   if panel.size == 0 { return found.mean is none and found.range is none }
+  needs_range = panel.size >= 2 and (panel.size >= @fewest_unanimous or not all_tie(panel))
   found.mean == Points.from_float(mean_of(panel), :half_even)
     and if found.range is some(range) {
-      @has_range(panel) and @gives_range(panel, range)
+      needs_range and @gives_range(panel, range)
     } else {
-      not @has_range(panel)
+      not needs_range
     }
 }
 
@@ -134,20 +149,36 @@ fn Estimator.range_around(self, mean: F64, panel: [Tally]) -> Range {
   claim @gives_range(panel, result)
 
   degrees = max(effective_size(panel) - 1, 1)
-  margin = @critical_values[degrees - 1] * jackknife_error(mean, panel)
+  margin = @critical_values[degrees - 1] * jackknife_error(leave_each_out(mean, panel))
 
   // Rounding outward can't take zero out of a range.
   Range { low: to_points(mean - margin, :floor), high: to_points(mean + margin, :ceiling) }
 }
 
-// The mean's standard error, from how far it moves when each listener is left out in turn.
-fn jackknife_error(mean: F64, panel: [Tally]) -> F64 {
+// Works out the mean again without each listener in turn, and squares its distance from `mean`.
+fn leave_each_out(mean: F64, panel: [Tally]) -> List<F64> {
   proved require identical(mean, mean_of(panel))
-  claim identical(result, standard_error(panel))
+  claim identical(result, squared_moves(panel))
 
   (lead, trials) = (panel.sum(it => it.lead), panel.sum(it => it.trials))
-  distances = panel.map(it => F64(lead - it.lead) / F64(trials - it.trials) - mean)
-  (math.sum(distances.map(it => it * it)) * F64(panel.size - 1) / F64(panel.size)).sqrt()
+  squares = panel.map(left_out => {
+    distance = F64(lead - left_out.lead) / F64(trials - left_out.trials) - mean
+    distance * distance
+  })
+
+  prove every at in 0..panel.size { identical(squares[at], squared_moves(panel)[at]) } by {
+    sum_without(panel, at, it => it.lead)
+    sum_without(panel, at, it => it.trials)
+  }
+
+  squares
+}
+
+fn jackknife_error(squares: [F64]) -> F64 {
+  claim identical(result, standard_error(squares))
+
+  count = F64(squares.size)
+  (math.sum(squares) * (count - 1) / count).sqrt()
 }
 
 // How many listeners the panel is worth, which is fewer than it has if some did most of the rating
