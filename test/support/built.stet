@@ -24,10 +24,12 @@ pub fn start(variables: List<exec.EnvVar> = []) -> exec.Child {
   server
 }
 
-pub fn sign_up(url: Url, name: Str) -> web.Client {
+pub fn sign_up(url: Url, name: Str) -> web.Client { sign_in(url, "/join", name) }
+pub fn log_in(url: Url, name: Str) -> web.Client { sign_in(url, "/login", name) }
+
+fn sign_in(url: Url, path: Url, name: Str) -> web.Client {
   guest = web.Client { site: web.site(url) }
-  joined =
-    guest.post_json<Joined>("/join", json.encode(Login { name, password: "a long password" }))
+  joined = guest.post_json<Joined>(path, json.encode(Login { name, password: "a long password" }))
   web.Client { site: web.site(url), auth: web.bearer_from_secret(joined.token, url) }
 }
 

@@ -1,0 +1,2 @@
+
+3974690014 91526 233 2 4458

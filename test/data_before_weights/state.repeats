@@ -1,0 +1,1 @@
+║¤ў┼Вы└Ж╞@.┼ёГa╔■VЗ,┤iv╢з╔d3_БC

@@ -1,0 +1,46 @@
+// Starts the built server on data that it wrote when every listener still weighed the same. This
+// isn't a scene, since those don't hash passwords as the built server does.
+//
+// Eve has two rounds with the same scores, and closed only the first. In each, nine listeners rated
+// ten clips with leads of 8 to 16, and a tenth rated one with a lead of -100.
+import exec
+import io
+import json { Json }
+import settings
+import web
+import ./support/built { log_in, Made, start }
+
+const old_data = embed "data_before_weights/"
+
+data Listed is Json { rounds: List<Made> }
+
+fn check_report(engineer: web.Client, id: Str, best: Str, overall: Str) {
+  report = json.parse(engineer.get("/rounds/{id}/report").body)
+  found = (report.at("best").json(), report.at("comparisons").item(0).at("overall").json())
+  if found.0 != best or found.1 != overall { panic("the report says {found}") }
+}
+
+fn main() {
+  url = settings.url("URL") else panic("URL isn't set")
+  io.make_folders("data")
+  for (name, contents) in old_data { io.save("data/{name}", contents) }
+  server = start()
+  eve = log_in(url, "eve")
+  [closed, open] = eve.get_json<Listed>("/rounds").rounds else panic("a round is missing")
+  _ = eve.post("/rounds/{open.id}/close", :empty)
+
+  check_report(
+    eve,
+    closed.id,
+    "null",
+    `{"listeners":10,"mean":0.80,"range":{"low":-24.61,"high":26.21},"verdict":"undecided"}`,
+  )
+  check_report(
+    eve,
+    open.id,
+    `"A"`,
+    `{"listeners":10,"mean":10.77,"range":{"low":7.21,"high":14.33},"verdict":"first_better"}`,
+  )
+
+  if exec.stop(server, :term, 10s) is not :exited(0) { panic("the server didn't stop cleanly") }
+}
