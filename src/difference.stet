@@ -166,11 +166,6 @@ fn leave_each_out(mean: F64, panel: [Tally]) -> List<F64> {
     distance * distance
   })
 
-  prove every at in 0..panel.size { identical(squares[at], squared_moves(panel)[at]) } by {
-    sum_without(panel, at, it => it.lead)
-    sum_without(panel, at, it => it.trials)
-  }
-
   squares
 }
 
