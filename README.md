@@ -103,10 +103,13 @@ how long one takes.
 - Whichever route saves a report, it's made from its round's stored plan and limits, and from every
   trial that its listeners rated. Each score goes back to the version behind its code.
 - A listener is set aside exactly when their control scores fail those limits.
-- Every pair of methods is compared, overall and on each material. Each mean and range is worked
-  out from all the other listeners' ratings of those clips, whatever they thought of the methods.
-  That's by the formula for a paired t interval. The value of t, how many listeners a tie needs, and
-  how near the floating-point answer is to the exact one, are only tested.
+- Every pair of methods is compared, overall and on each of the plan's materials, which is listed
+  once. Each mean and range is worked out from all the other listeners' ratings of those clips,
+  whatever they thought of the methods, and each trial counts the same in a mean. The standard
+  error, the effective size and the degrees of freedom follow the formulas in NOTES.md. The risk is
+  shared between the pairs for an overall range, and between the pairs on every material for a
+  material's. The value of t for that share, how many listeners a tie needs, and how near the
+  floating-point answer is to the exact one, are only tested.
 - A verdict names a winner exactly when the published range excludes zero. A method is `best` only
   if its range against each of the others is in its favor, and if there's such a method, one is
   named. `reverses_on` has just the materials that are described above.
@@ -130,8 +133,12 @@ Checked on every write, and tested:
   total size (see NOTES.md).
 
 Only tested:
-- The value of t against published ones, and the ranges against a textbook. In simulated rounds of
-  equally good methods, about 5% at most have a winner, even if the scores are all in tens.
+- The value of t against published ones, and the ranges against a textbook and a plain model.
+- In simulated rounds of equally good methods, about 5% at most have an overall winner, even if the
+  scores are all in tens or listeners stop early. That rises to about 8% in small, uneven panels.
+  The same goes for a winner on any material.
+- That a report from before listeners were weighed by their trials keeps its figures, and that a
+  round that was open then gets the new ones.
 - The counts of trials and misses that the report gives for each listener.
 - That the shuffles are even and independent of each other, and that the codes don't follow the
   versions.
