@@ -161,12 +161,10 @@ fn leave_each_out(mean: F64, panel: [Tally]) -> List<F64> {
   claim identical(result, squared_moves(panel))
 
   (lead, trials) = (panel.sum(it => it.lead), panel.sum(it => it.trials))
-  squares = panel.map(left_out => {
+  panel.map(left_out => {
     distance = F64(lead - left_out.lead) / F64(trials - left_out.trials) - mean
     distance * distance
   })
-
-  squares
 }
 
 fn jackknife_error(squares: [F64]) -> F64 {
