@@ -1,9 +1,10 @@
 # Notes
 
 ## Open questions about the spec
-- **How does a listener hear a coded version?** The spec registers clip names, so the service holds
-  no audio. The engineer gets each listener's cue sheet, which says what to play under each code.
-  The engineer therefore knows the codes, and can't be a listener in their own round.
+- **Is 100,000 files enough for one engineer?** The ticket limits only their bytes, but each file
+  also has a small record in memory, which stored audio mustn't fill. So the upload library's own
+  limit stays, and a file past it gets 507. It comes before the 4 GiB only if the files average
+  under 43 KB.
 
 ## Rules that must always hold
 1. A listener is set aside only by their ratings of the two controls, and never for a single miss.
@@ -12,13 +13,17 @@
 2. The limits, methods and clips don't change once the round has opened, and the report is made
    under them.
 3. Every trial has the original, the degraded copy and each method exactly once.
-4. Nothing that a listener is sent, even a refusal, tells them which version is behind a code.
+4. Apart from the samples themselves, nothing that a listener is sent depends on which version is
+   behind a code. That includes lengths, headers and refusals.
 5. No method is declared better when the range for the difference includes zero.
 6. Only a listener can give or change their scores, and only while the round is open. None is lost.
 7. The engineer sees no score or result until the round has closed, and the report is then final.
 8. Equally good methods get an overall winner in about 5% of rounds at most, even when listeners
    stop early (up to about 8% in small, uneven panels). The same goes for a winner on any of the
    materials.
+9. What's played under a code is the version that its score goes to, and it can't change while the
+   round is open.
+10. Only a round's own listeners can hear its audio.
 
 ## Other rules
 - Anyone who can reach the service may sign up and run a round. It's for a team's own network.
@@ -62,3 +67,19 @@
   that would be a second way to exclude someone's ratings.
 - A round that has opened can't be deleted, and closes only when its engineer closes it.
 - Someone else's round gets 404, and a request that the round's status rules out gets 409.
+- The engineer knows the codes, so can't be a listener in their own round.
+- An engineer may store 4 GiB of audio. Only the samples are stored and counted, and a replacement
+  needs room only for what it adds. A refused or broken-off upload changes nothing.
+- A WAV file is refused if it's shorter than its header says, if the header's numbers disagree, or
+  unless it has one format chunk and, after that, one data chunk. The last pad byte may be left out
+  if the header doesn't count it. Anything after the end that the header gives is ignored.
+- Audio is uploaded only to a draft, and follows its clip's and method's names when the plan is
+  replaced. It can be deleted from a draft or a closed round.
+- An upload goes by the round's status and names as they are when its last byte arrives. It ignores
+  an `idempotency-key`, so a repeat stores the file again.
+- A round opens with all of its audio or none, and each clip's versions agree in rate, channels and
+  bits. Missing audio in any clip is reported before a mismatch.
+- Every version of a clip is sent with the same header, and padded with silence to the same length.
+  It's always sent whole, even if a range is asked for.
+- A listener who asks for audio gets `round_is_closed` or `no_audio` before their trial and code are
+  looked at. `has_audio` stays true after the closing, until the audio is deleted.
