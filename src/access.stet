@@ -2,6 +2,7 @@
 import error
 import server/private_rows { Private, Reader }
 import ./plan { Plan, Score }
+import ./recordings { ClipAudio }
 import ./report { Report, Submission }
 import ./sheet { BlindTrial, CuedTrial }
 import ./state { are_ratings_of, contents, Round, Seat, State, Status, TrialKey }
@@ -92,6 +93,16 @@ pub fn Engineer.report(self, state: State) -> Report {
 
   @round.status.must_be(:closed)
   contents(state.reports.get(@round_id) else panic("a closed round has a report"), @reader)
+}
+
+// Returns the audio of each of the plan's clips.
+pub fn Engineer.audio(self, state: State) -> List<ClipAudio> {
+  List.filled_by(@round.plan.clips.size, clip => @clip_audio(state, clip))
+}
+
+pub fn Engineer.clip_audio(self, state: State, clip: Size) -> ClipAudio {
+  stored = state.audio.get((@round_id, clip)) else return ClipAudio.empty(@round.plan)
+  contents(stored, @reader)
 }
 
 // Shows that the caller is enrolled in this round. Its fields are private, so a listener's routes

@@ -3,6 +3,7 @@
 import cores
 import settings
 import system
+import server/attachments
 import server/auth
 import server/config
 import server/http
@@ -11,6 +12,7 @@ import server/private_rows
 import server/saved_state
 import ./access
 import ./accounts
+import ./audio
 import ./listening
 import ./panel
 import ./rounds
@@ -30,6 +32,7 @@ claim never uses access.listener except [
 fn add_routes(edit router: http.Router<Text>) {
   accounts.add_routes(edit router)
   rounds.add_routes(edit router)
+  audio.add_routes(edit router)
   panel.add_routes(edit router)
   listening.add_routes(edit router)
   router.health("/healthz", () => true)
@@ -50,9 +53,12 @@ fn main() {
     logged_params: ["id"],  // The log shows each write's :id, so it mustn't be a secret.
   }
 
+  // `State.rules` has the limit on an engineer's audio.
+  files = attachments.Options { max_bytes_per_owner: system.no_limit }
+
   // Check the settings first, since opening the data may upgrade it, and that can't be undone.
   http_config.validate(host)
-  with saved_state.Store = database.open() {
+  with saved_state.Store = database.open(saved_state.Options { files }) {
     // Up to four cores serve requests. They share what's provided above, and each has its own
     // copy of anything that's created inside this call.
     cores.each(config.core_count(port), _ => {

@@ -9,7 +9,7 @@ import ./plan { Clip, Plan }
 import ./sheet { CuedTrial }
 import ./scenes {
   cue_sheet, draft_round, enroll, new_listener, open_round, put_scores, rate, sample_plan, sign_up,
-  version_name,
+  upload, version_name, version_names, sample_file,
 }
 
 with scenarios
@@ -418,7 +418,10 @@ test "before the closing, nobody else can tell what a listener scored" {
       () => rate(ann, id, trial, (_, _) => 95),
     )
 
-    for outsider in [eve, bo, anonymous()] { _ = outsider.put("/rounds/{id}", sample_plan) }
+    for outsider in [eve, bo, anonymous()] {
+      _ = outsider.put("/rounds/{id}", sample_plan)
+      _ = upload(outsider, id, "aria", "wsola", sample_file("aria", "wsola"))
+    }
   })
 }
 
@@ -450,6 +453,7 @@ test "nothing that a listener is sent, even a refusal, depends on what's behind 
       () => deal_to_ann(eve, id, other_plan, [0, 0, 0]),
     )
 
+    expect upload(ann, id, "d", "b", sample_file("aria", "wsola")).status() == 404
     sheet = ann.get("/listening/{id}")
     codes = List.filled_by(4, at => sheet.text_at("trials.0.codes.{at}"))
     for wrong in [[], codes[1..], codes + ["ABCD2345"], codes[1..] + ["ABCD2345"]] {
@@ -478,6 +482,9 @@ fn set_up_team(name: Str) -> Customer {
     .replace(`"clips"`, `"limits": ` + limits + `, "clips"`)
   ids = List.filled_by(3, _ => engineer.post("/rounds", plan).text_at("id"))
   expect engineer.put("/rounds/{ids[0]}", plan).status() == 200
+  for version in version_names {
+    expect upload(engineer, ids[0], "aria", version, sample_file("aria", version)).status() == 200
+  }
 
   for id in ids[1..] {
     expect engineer.post("/rounds/{id}/open", "").status() == 200

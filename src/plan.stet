@@ -38,3 +38,13 @@ pub fn Plan.field_with_repeat(self) -> Str? {
 }
 
 fn has_repeat(keys: [Text]) -> Bool { Set.of(keys).size < keys.size }
+
+pub fn Plan.find_clip(self, name: Str) -> Size? {
+  key = unicode.name_key(name)
+  @clips.find_where(clip => unicode.name_key(clip.name) == key)
+}
+
+pub fn Plan.find_method(self, name: Str) -> Size? {
+  key = unicode.name_key(name)
+  @methods.find_where(method => unicode.name_key(method) == key)
+}

@@ -1,8 +1,10 @@
-// Limits how much one engineer can store, since all of them share the server's memory.
+// Limits how much one engineer can store, since all of them share the server's memory and disk.
 part of state
 
 // That's ten of the largest rounds, or 800 with 12 clips, 4 methods and 20 listeners.
 const max_entries = 250_000
+
+const max_audio_bytes = 4 << 30
 
 // Each clip takes a trial for each listener, and a line of the report for each pair of methods. The
 // report counts from the start, so that closing never needs more room.

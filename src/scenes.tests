@@ -2,6 +2,7 @@
 import json
 import server/scenarios { Reply, TestClient, anonymous, as_user }
 import ./sheet { Cue, CuedTrial }
+import ./sounds { chunk, format_chunk, riff, samples_16, tag_chunk, wav_file }
 
 pub fn sign_up(name: Str) -> TestClient {
   as_user(name).with_login(anonymous().post("/join", "name={name}&password={name}+password", :form))
@@ -54,4 +55,52 @@ pub fn rate(listener: TestClient, id: Str, trial: CuedTrial, ear: fn(Str, Str) -
 
 pub fn put_scores(listener: TestClient, id: Str, number: Int, scores: Map<Text, Int>) -> Reply {
   listener.put("/listening/{id}/trials/{number}", json.object().put("scores", scores).finish())
+}
+
+pub const audio_plan = """
+  \{"title": "Stretch", "methods": ["vocoder", "wsola"], "clips": [
+    \{"name": "snare", "material": "drums"},
+    \{"name": "aria", "material": "voice"}]}
+  """
+
+pub const version_names: List<Text> = ["original", "degraded", "vocoder", "wsola"]
+
+// `version` is the name of a control or a method.
+pub fn audio_path(id: Str, clip: Str, version: Str) -> Text {
+  role = if version is "original" | "degraded" { "{version}" } else { "method&method={version}" }
+  "/rounds/{id}/audio?clip={clip}&role={role}"
+}
+
+pub fn upload(engineer: TestClient, id: Str, clip: Str, version: Str, file: [u8]) -> Reply {
+  engineer.call_with_bytes("PUT", audio_path(id, clip, version), file)
+}
+
+// The files of the ticket's first case.
+pub fn sample_file(clip: Str, version: Str) -> List<u8> {
+  if clip != "snare" {
+    at = u16(version_names.find_where(name => name == version) else panic("no such version"))
+    return wav_file(samples_16([20 + at, 30 + at]))
+  }
+
+  match version {
+    "original" => wav_file(samples_16([1, 2, 3]))
+    "degraded" => wav_file(samples_16([4, 5]))
+    "vocoder" => wav_file(samples_16([6, 7, 8, 9]))
+    else => {
+      tag = tag_chunk("wsola")
+      riff([format_chunk(), tag, chunk("data", samples_16([10, 11, 12])), tag])
+    }
+  }
+}
+
+// Returns the id of a draft that has all of those files.
+pub fn draft_with_audio(engineer: TestClient) -> Text {
+  id = draft_round(engineer, audio_plan)
+  for clip in ["snare", "aria"] {
+    for version in version_names {
+      expect upload(engineer, id, clip, version, sample_file(clip, version)).status() == 200
+    }
+  }
+
+  id
 }

@@ -53,10 +53,16 @@ pub fn cued(number: Int, plan: Plan, trial: Trial) -> CuedTrial {
 }
 
 fn cue(plan: Plan, code: Str, version: Version) -> Cue {
+  (role, method) = label(plan, version)
+  Cue { code, role, method }
+}
+
+// Returns the version's role, and its method's name if it has one.
+pub fn label(plan: Plan, version: Version) -> (Role, Text?) {
   match version {
-    :original => Cue { code, role: :original }
-    :degraded => Cue { code, role: :degraded }
-    :method(at) => Cue { code, role: :method, method: plan.methods[at] }
+    :original => (:original, none)
+    :degraded => (:degraded, none)
+    :method(at) => (:method, plan.methods[at])
   }
 }
 

@@ -6,6 +6,7 @@ import server/private_rows { Private, Reader }
 import server/saved_state { Tx }
 import server/store
 import ./plan { Plan }
+import ./recordings { ClipAudio }
 import ./report { Report }
 import ./trial { Trial }
 
@@ -42,12 +43,26 @@ pub SeatIndexes is store.Indexes<SeatKey, Private<Seat>> {
   fn add_keys(edit self, key: SeatKey, _seat: Private<Seat>) { @listener.add(key.1) }
 }
 
+pub type ClipKey = (Text, Int)  // The round's id, and the clip's position in its plan.
+
+pub data AudioIndexes { bytes: store.Index<Text> }
+
+pub AudioIndexes is store.Indexes<ClipKey, Private<ClipAudio>> {
+  fn add_keys(edit self, _key: ClipKey, audio: Private<ClipAudio>) {
+    size = audio.read_for_index(@bytes).stored_bytes()
+    @bytes.add_amount(audio.owner, size)
+  }
+}
+
 // Every row's owner is the engineer who made the round. Only access.stet can look inside one.
 pub type State {
   pub rounds: store.Table<Text, Private<Round>, store.InMemory, RoundIndexes> = store.Table(),
   pub seats: store.Table<SeatKey, Private<Seat>, store.InMemory, SeatIndexes> = store.Table(),
   pub trials: store.Table<TrialKey, Private<Trial>> = store.Table(),
   pub reports: store.Table<Text, Private<Report>> = store.Table(),
+
+  // A clip has a row only while it has some audio.
+  pub audio: store.Table<ClipKey, Private<ClipAudio>, store.InMemory, AudioIndexes> = store.Table(),
 }
 
 pub State is store.Tables
@@ -56,9 +71,10 @@ pub const database = saved_state.Database<State>.new()
 
 pub State is saved_state.Stored {
   keeps_members = true
+  keeps_files = true
 
   fn rules(before: State, after: State, edit tx: Tx) {
-    State { rounds, seats, trials, reports } = after
+    State { rounds, seats, trials, reports, audio } = after
 
     only_own_rounds = rounds.all_old_rows(before.rounds, round => round.owner == tx.user_id)
       and rounds.all_new_values(before.rounds, round => round.owner, owner => owner == tx.user_id)
@@ -147,6 +163,18 @@ pub State is saved_state.Stored {
       }
     }
 
+    audio_is_fixed = audio.all_changes(before.audio, ((round_id, _), _, later) => {
+      status = before.round(round_id, private_rows.read_as(tx.user_id))?.status
+      stored = later else return status == :draft or status == :closed
+      status == :draft and stored.owner == tx.user_id
+    })
+
+    kept_audio_is_fixed = tx.keeps_rule(
+      "only its engineer changes a round's audio, in a draft, or drops it after the closing",
+      audio_is_fixed,
+    )
+    proved require kept_audio_is_fixed
+
     has_room =
       seats.all_changes(before.seats, ((round_id, _), _, _) => seats.count_under(round_id) <= 200)
     tx.guard_rule("a round has at most 200 listeners", has_room, message: "The round is full.")
@@ -169,6 +197,13 @@ pub State is saved_state.Stored {
       within_room,
       message: "Your rounds take up too much room.",
     )
+
+    // Only its engineer can add to a round's audio, so nobody else's total can have grown.
+    tx.guard_rule(
+      "an engineer has at most 4 GiB of audio",
+      audio.sum_by(it => it.bytes, tx.user_id) <= max_audio_bytes,
+      message: "Your audio takes up too much room.",
+    )
   }
 }
 
@@ -187,9 +222,14 @@ fn round_may_become(earlier: Round?, later: Round?) -> Bool {
   }
 }
 
+// Returns none unless the round is the reader's.
+fn State.round(self, round_id: Str, reader: Reader) -> Round? {
+  stored = try @rounds.get(round_id)
+  try stored.read(reader)
+}
+
 // Returns none unless the round is open, and is the reader's.
 fn State.open_plan(self, round_id: Str, reader: Reader) -> Plan? {
-  stored = try @rounds.get(round_id)
-  round = try stored.read(reader)
+  round = try @round(round_id, reader)
   if round.status == :open { round.plan } else { none }
 }

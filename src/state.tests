@@ -1,6 +1,9 @@
 // These tests break each rule in `State.rules` on purpose. The routes never do, so nothing else
 // would notice if a rule were weakened or removed.
+import server/attachments
 import ./plan { Clip, Limits, Score }
+import ./recordings { Recording }
+import ./wav { Format, Frames, Rate, Shape }
 
 fn broken_rule(before: State, user_id: Str, make_edit: fn(edit State)) -> Text? {
   var after = copy before, tx = saved_state.fake_tx(user_id, Moment.epoch())
@@ -243,4 +246,57 @@ test "an engineer who is over the limit can still open, close and remove, and be
   expect is_allowed(before, "eve", state => state.rounds.remove("s"))
   expect is_allowed(before, "ann", state => state.put_trial(rated(dealt, 50)))
   expect is_allowed(before, "eve", state => state.move_round(:closed, plan))
+}
+
+// Each frame takes two bytes.
+fn recording(frames: Frames = 1, rate: Rate = 48_000) -> Recording {
+  shape = Shape { format: Format { rate, channels: 1, bits: 16 }, frames }
+  Recording { shape, samples: attachments.fake_file() }
+}
+
+fn whole_clip(frames: Frames = 1) -> ClipAudio {
+  each_version = recording(frames)
+  ClipAudio {
+    original: each_version,
+    degraded: each_version,
+    methods: [each_version, each_version],
+  }
+}
+
+fn State.put_audio(edit self, take audio: ClipAudio, clip: Int = 0, owner: Str = "eve") {
+  @audio.put(("r", clip), Private(owner, audio))
+}
+
+test "only its engineer changes a round's audio, in a draft, or drops it after the closing" {
+  (status, user_id) = (each(Status.all), each("eve", "ann"))
+  var before = with_listener(status)
+  may_upload = user_id == "eve" and status == :draft
+  expect is_allowed(before, user_id, state => state.put_audio(whole_clip())) == may_upload
+  expect not is_allowed(before, user_id, state => state.put_audio(whole_clip(), owner: "ann"))
+  expect not is_allowed(State {}, user_id, state => state.put_audio(whole_clip()))
+
+  before.put_audio(whole_clip())
+  expect is_allowed(before, user_id, state => state.put_audio(whole_clip(2))) == may_upload
+  expect is_allowed(before, user_id, state => state.audio.remove(("r", 0)))
+    == (user_id == "eve" and status != :open)
+}
+
+test "an engineer has at most 4 GiB of audio, in all of their rounds" {
+  var before = with_round(:draft)
+  before.put_draft("s", plan_sized(2, 31))
+  before.put_draft("t", small_plan(), owner: "bo")
+  for clip in 0..31 {
+    before.audio.put(("s", clip), Private("eve", whole_clip(1 << 24)))
+  }
+
+  full = whole_clip(1 << 24)
+  over = ClipAudio { ..full, degraded: recording((1 << 24) + 1) }
+  expect is_allowed(before, "eve", state => state.put_audio(full))
+  expect broken_rule(before, "eve", state => state.put_audio(over))
+    == "Your audio takes up too much room."
+
+  before.put_audio(full)
+  replaced = ClipAudio { ..full, degraded: recording(1 << 24, rate: 44_100) }
+  expect is_allowed(before, "eve", state => state.put_audio(replaced))
+  expect is_allowed(before, "bo", state => state.audio.put(("t", 0), Private("bo", full)))
 }

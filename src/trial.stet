@@ -129,10 +129,15 @@ fn deal_trial(plan: Plan, clip: Size) -> Trial {
   // The codes are as they were drawn, and aren't marked or sorted by what's behind them.
   claim any draw_codes(_) returned drawn { result.codes == drawn }
 
-  var versions: List<Version> = [:original, :degraded]
-  for at in 0..plan.methods.size { versions.push(:method(at)) }
+  var versions = versions_in(plan)
   shuffle(edit versions)
   Trial { clip, codes: draw_codes(versions.size), versions }
+}
+
+pub fn versions_in(plan: Plan) -> List<Version> {
+  var versions: List<Version> = [:original, :degraded]
+  for at in 0..plan.methods.size { versions.push(:method(at)) }
+  versions
 }
 
 // This and `draw_codes` use Random itself, and not a seeded generator, whose later draws could be

@@ -1,0 +1,118 @@
+// The engineer's routes for a round's audio.
+import error
+import json { Json }
+import server/attachments
+import server/http { Later, Request, Response, SignedIn }
+import server/private_rows { Private }
+import server/rules
+import server/verbs { Verbs }
+import ./access
+import ./plan { Plan }
+import ./recordings { ClipAudio, Recording }
+import ./sheet { Role }
+import ./state { database, Round, State }
+import ./trial { Version }
+import ./wav { max_file_bytes }
+
+pub fn add_routes(edit router: http.Router<Text>) {
+  router.read("GET /rounds/:id/audio", list)
+  router.with(http.Options { max_body: max_file_bytes, stream_body: true }, group => {
+    group.write_stream("PUT /rounds/:id/audio", receive)
+  })
+}
+
+data AudioReply { rate: Int, channels: Int, bits: Int, frames: Int }
+
+// `method` is left out if it's none, as a cue's is. `audio` is always sent, and may be null.
+data Entry is Json { clip: Text, role: Role, method: Text?, audio: AudioReply?? }
+
+fn entry(plan: Plan, clip: Size, version: Version, audio: ClipAudio) -> Entry {
+  (role, method) = sheet.label(plan, version)
+  shown = (audio.get(version)?.shape).map(shape => AudioReply {
+    rate: shape.format.rate,
+    channels: shape.format.channels,
+    bits: shape.format.bits,
+    frames: shape.frames,
+  })
+
+  Entry { clip: plan.clips[clip].name, role, method, audio: some(shown) }
+}
+
+data FileList is Json { files: List<Entry> }
+
+fn list(caller: SignedIn<Text>, request: Request, id: Str) -> FileList {
+  database.read(request, state => {
+    engineer = access.engineer(state, caller.id, id)
+    plan = engineer.round.plan
+    var files = List<Entry>()
+    for clip, audio in engineer.audio(state) {
+      for version in trial.versions_in(plan) { files.push(entry(plan, clip, version, audio)) }
+    }
+
+    FileList { files }
+  })
+}
+
+data VersionName { clip: Text, role: Role, method: Text? }
+VersionName is http.Query { null_is_none = false }
+
+fn unknown_version() -> error.Error {
+  error.bad_request("name a clip, a role and any method from the plan", code: "unknown_version")
+}
+
+// Returns the clip's position in the plan, and the version.
+fn VersionName.find_in(self, plan: Plan) -> (Size, Version)? {
+  clip = try plan.find_clip(@clip)
+  match (@role, @method) {
+    (:original, none) => (clip, :original)
+    (:degraded, none) => (clip, :degraded)
+    (:method, some(name)) => (clip, :method(try plan.find_method(name)))
+    else => none
+  }
+}
+
+fn receive(
+  caller: SignedIn<Text>,
+  edit out: http.Stream,
+  request: Request,
+  id: Str,
+  query: Later<VersionName>,
+) {
+  name: VersionName? = query.read() catch error.Error { status: 400, .. } { none }
+
+  // This only saves reading a file that would be refused. The round may change while it arrives.
+  _ = database.read(request, state => place_for(access.engineer(state, caller.id, id).round, name))
+
+  var file = wav.Reader.open(() => out.next_chunk(request))
+  shape = file.shape
+  saved = attachments.create(
+    rules.caller(caller),
+    caller.id,
+    database.upload_folder(),
+    max_file_bytes,
+    () => file.next(() => out.next_chunk(request)),
+    database,
+    (state, tx, samples) => save(edit state, tx.user_id, id, name, Recording { shape, samples }),
+  )
+  out.send(http.json_of(200, saved))
+}
+
+fn place_for(round: Round, name: VersionName?) -> (Size, Version) {
+  round.status.must_be(:draft)
+  name?.find_in(round.plan) else fail unknown_version()
+}
+
+fn save(
+  edit state: State,
+  user_id: Str,
+  id: Str,
+  name: VersionName?,
+  take new: Recording,
+) -> Entry {
+  engineer = access.engineer(state, user_id, id)
+  (clip, version) = place_for(engineer.round, name)
+  var audio = engineer.clip_audio(state, clip)
+  audio.set(version, new)
+  state.audio.put((id, clip), Private(user_id, audio))
+  entry(engineer.round.plan, clip, version, audio)
+}

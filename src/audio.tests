@@ -1,0 +1,104 @@
+// These tests upload audio to the real server, on a simulated network, disk and clock. The numbered
+// cases are from the ticket that added audio.
+import server/scenarios { anonymous, count_files_containing, kill, start, TestClient }
+import ./main
+import ./scenes { audio_plan, draft_round, draft_with_audio, sample_file, sign_up, upload }
+import ./sounds { bad_files, chunk, format_chunk, Header, riff, tag_chunk, wav_file }
+
+with scenarios
+
+fn with_server(scene: fn()) { scenarios.run(main.main, scene) }
+
+// Returns the frames of each entry in the list, or 0 if it has no audio.
+fn frames(engineer: TestClient, id: Str) -> List<Int> {
+  listed = engineer.get("/rounds/{id}/audio")
+  List.filled_by(listed.int_at("files.size"), at => {
+    if listed.json_at("files.{at}.audio") == "null" {
+      0
+    } else {
+      listed.int_at("files.{at}.audio.frames")
+    }
+  })
+}
+
+test "an upload replies with its entry, and the list has every version in the plan's order" {
+  with_server(() => {
+    eve = sign_up("eve")
+    id = draft_round(eve, audio_plan)
+    expect upload(eve, id, "Snare", "WSOLA", sample_file("snare", "wsola")).json_at("audio")
+      == `{"rate":48000,"channels":1,"bits":16,"frames":3}`
+
+    floats = Header { tag: 3, bits: 32, channels: 2, rate: 44_100 }
+    uploaded = upload(eve, id, "aria", "degraded", wav_file(List.filled(16, u8(1)), floats))
+    expect uploaded.status() == 200
+
+    kill()
+    start([])
+    listed = eve.get("/rounds/{id}/audio")
+    expect List.filled_by(listed.int_at("files.size"), at => listed.json_at("files.{at}")) == [
+      `{"clip":"snare","role":"original","audio":null}`,
+      `{"clip":"snare","role":"degraded","audio":null}`,
+      `{"clip":"snare","role":"method","method":"vocoder","audio":null}`,
+      `{"clip":"snare","role":"method","method":"wsola","audio":{"rate":48000,"channels":1,"bits":16,"frames":3}}`,
+      `{"clip":"aria","role":"original","audio":null}`,
+      `{"clip":"aria","role":"degraded","audio":{"rate":44100,"channels":2,"bits":32,"frames":2}}`,
+      `{"clip":"aria","role":"method","method":"vocoder","audio":null}`,
+      `{"clip":"aria","role":"method","method":"wsola","audio":null}`,
+    ]
+    expect listed.json_at("files.5") == uploaded.body
+  })
+}
+
+test "an upload replaces only its own version, and its tags aren't stored" {
+  with_server(() => {
+    eve = sign_up("eve")
+    id = draft_with_audio(eve)
+    expect frames(eve, id) == [3, 2, 4, 3, 2, 2, 2, 2]
+
+    tagged = riff([format_chunk(), tag_chunk("a telling tag"), chunk("data", "new sample")])
+    expect upload(eve, id, "snare", "vocoder", tagged).status() == 200
+    expect frames(eve, id) == [3, 2, 5, 3, 2, 2, 2, 2]
+    expect count_files_containing("new sample") == 1
+    expect count_files_containing("a telling tag") == 0
+  })
+}
+
+// test/largest_audio.stet has this case's largest files.
+test "case 5: a bad file, a wrong name or another member changes nothing" {
+  with_server(() => {
+    (eve, bo) = (sign_up("eve"), sign_up("bo"))
+    id = draft_round(eve, audio_plan)
+    expect upload(eve, id, "snare", "original", sample_file("snare", "original")).status() == 200
+    before = eve.get("/rounds/{id}/audio").body
+
+    good = riff([format_chunk(), chunk("data", "unsaved!"), tag_chunk("wsola")])
+    for file in bad_files() + [copy good[..good.size - 2]] {
+      refusal = upload(eve, id, "snare", "original", file)
+      expect refusal.status() == 400 and refusal.text_at("error") == "bad_audio"
+    }
+
+    wrong_names: List<Text> = [
+      "clip=tuba&role=original",
+      "clip=snare&role=method",
+      "clip=snare&role=degraded&method=wsola",
+      "clip=snare&role=original&method=",
+      "clip=snare&role=method&method=psola",
+      "clip=snare&role=wsola",
+      "clip=snare&role=original&role=degraded",
+      "clip=snare&method=wsola",
+      "role=original",
+      "",
+    ]
+    for query in wrong_names {
+      refusal = eve.call_with_bytes("PUT", "/rounds/{id}/audio?{query}", good)
+      expect refusal.status() == 400 and refusal.text_at("error") == "unknown_version"
+      expect bo.call_with_bytes("PUT", "/rounds/{id}/audio?{query}", good).status() == 404
+    }
+
+    expect upload(bo, id, "snare", "original", good).status() == 404
+    expect bo.get("/rounds/{id}/audio").status() == 404
+    expect upload(anonymous(), id, "snare", "original", good).status() == 401
+    expect eve.get("/rounds/{id}/audio").body == before
+    expect count_files_containing("unsaved!") == 0
+  })
+}

@@ -1,0 +1,45 @@
+// The audio that an engineer has uploaded for a clip.
+import server/attachments
+import ./plan { Plan }
+import ./trial { Version }
+import ./wav { Shape }
+
+// `samples` has nothing else of the uploaded file, so that no tag can reach a listener.
+pub data Recording { shape: Shape, samples: attachments.File }
+
+// `methods` is in the plan's order.
+pub data ClipAudio {
+  original: Recording? = none,
+  degraded: Recording? = none,
+  methods: List<Recording?>,
+}
+
+pub fn ClipAudio.empty(plan: Plan) -> ClipAudio {
+  ClipAudio { methods: plan.methods.map(_ => none) }
+}
+
+pub fn ClipAudio.get(self, version: Version) -> Recording? {
+  match version {
+    :original => @original
+    :degraded => @degraded
+    :method(at) => @methods[at]
+  }
+}
+
+pub fn ClipAudio.set(edit self, version: Version, take recording: Recording) {
+  match version {
+    :original => @original = recording
+    :degraded => @degraded = recording
+    :method(at) => @methods[at] = recording
+  }
+}
+
+// Returns the shape of each version that has been uploaded.
+pub fn ClipAudio.shapes(self) -> List<Shape> {
+  var found = List<Shape>()
+  if @original is some(recording) { found.push(recording.shape) }
+  if @degraded is some(recording) { found.push(recording.shape) }
+  found + @methods.filter_map(recording => recording?.shape)
+}
+
+pub fn ClipAudio.stored_bytes(self) -> Size { @shapes().sum(shape => shape.sample_bytes()) }
