@@ -16,6 +16,7 @@ import ./wav { max_file_bytes }
 
 pub fn add_routes(edit router: http.Router<Text>) {
   router.read("GET /rounds/:id/audio", list)
+  router.write("DELETE /rounds/:id/audio", delete)
   router.with(http.Options { max_body: max_file_bytes, stream_body: true }, group => {
     group.write_stream("PUT /rounds/:id/audio", receive)
   })
@@ -50,6 +51,15 @@ fn list(caller: SignedIn<Text>, request: Request, id: Str) -> FileList {
     }
 
     FileList { files }
+  })
+}
+
+fn delete(caller: SignedIn<Text>, request: Request, id: Str) -> Response {
+  database.write(request, caller, (state, tx) => {
+    status = access.engineer(state, tx.user_id, id).round.status
+    if status != :closed { status.must_be(:draft) }
+    state.drop_audio(id)
+    http.empty(204)
   })
 }
 

@@ -1,9 +1,11 @@
 // These tests upload audio to the real server, on a simulated network, disk and clock. The numbered
 // cases are from the ticket that added audio.
-import server/scenarios { anonymous, count_files_containing, kill, start, TestClient }
+import json
+import server/scenarios { anonymous, becomes_true, count_files_containing, kill, start, TestClient }
 import ./main
+import ./plan { Clip }
 import ./scenes { audio_plan, draft_round, draft_with_audio, sample_file, sign_up, upload }
-import ./sounds { bad_files, chunk, format_chunk, Header, riff, tag_chunk, wav_file }
+import ./sounds { bad_files, chunk, format_chunk, Header, riff, samples_16, tag_chunk, wav_file }
 
 with scenarios
 
@@ -97,8 +99,91 @@ test "case 5: a bad file, a wrong name or another member changes nothing" {
 
     expect upload(bo, id, "snare", "original", good).status() == 404
     expect bo.get("/rounds/{id}/audio").status() == 404
+    expect bo.delete("/rounds/{id}/audio").status() == 404
     expect upload(anonymous(), id, "snare", "original", good).status() == 401
     expect eve.get("/rounds/{id}/audio").body == before
     expect count_files_containing("unsaved!") == 0
+  })
+}
+
+fn plan_with(methods: [Text], clips: [Text]) -> Text {
+  json.encode(Plan {
+    title: "Stretch",
+    methods: methods.map(name => name),
+    clips: clips.map(name => Clip { name, material: "drums" }),
+  })
+}
+
+test "case 4: files follow their names into a new plan" {
+  with_server(() => {
+    eve = sign_up("eve")
+    id = draft_with_audio(eve)
+    expect eve.put("/rounds/{id}", plan_with(["WSOLA", "original"], ["aria", "snare"])).status()
+      == 200
+    listed = eve.get("/rounds/{id}/audio")
+    expect listed.text_at("files.0.clip") == "aria" and listed.text_at("files.6.method") == "WSOLA"
+    expect frames(eve, id) == [2, 2, 2, 0, 3, 2, 3, 0]
+
+    path = "/rounds/{id}/audio?clip=SNARE&role=method&method=original"
+    expect eve.call_with_bytes("PUT", path, wav_file(samples_16([1, 2, 3, 4, 5]))).status() == 200
+    expect frames(eve, id) == [2, 2, 2, 0, 3, 2, 3, 5]
+
+    expect eve.put("/rounds/{id}", audio_plan).status() == 200
+    expect frames(eve, id) == [3, 2, 0, 3, 2, 2, 0, 2]
+  })
+}
+
+// The model knows each file by its names alone, and every file has a length of its own.
+test "whichever names a new plan has, and in whatever order, each keeps its own files" {
+  orders: List<List<Text>> = [
+    ["a", "b", "c"],
+    ["C", "a", "B"],
+    ["b", "A"],
+    ["d", "c", "e", "a"],
+    ["d", "e"],
+  ]
+  (methods, clips) = (each(orders), each(orders))
+  with_server(() => {
+    eve = sign_up("eve")
+    id = draft_round(eve, plan_with(orders[0], orders[0]))
+    var model = Map<(Text, Text), Int>()
+    for clip in orders[0] {
+      for version in ["original", "degraded", "a", "b", "c"] {
+        if clip == "b" and version != "c" { continue }
+        size = model.size + 1
+        model[(clip, version)] = size
+        expect upload(eve, id, clip, version, wav_file(List.filled(2 * size, u8(1)))).status()
+          == 200
+      }
+    }
+
+    expect eve.put("/rounds/{id}", plan_with(methods, clips)).status() == 200
+    versions: List<Text> = ["original", "degraded"] + methods
+    expect frames(eve, id) == clips.flat_map(clip => {
+      versions.map(version => model.get((clip.lower_ascii(), version.lower_ascii())) else 0)
+    })
+  })
+}
+
+test "whatever is dropped or replaced leaves the disk, and other rounds keep theirs" {
+  with_server(() => {
+    eve = sign_up("eve")
+    (id, other) = (draft_with_audio(eve), draft_with_audio(eve))
+    expect upload(eve, id, "snare", "wsola", wav_file("old sample")).status() == 200
+    expect count_files_containing("old sample") == 1
+
+    match each(0..5) {
+      0 => expect upload(eve, id, "snare", "wsola", wav_file("new sample")).status() == 200
+      1 => expect eve.put("/rounds/{id}", audio_plan.replace("wsola", "psola")).status() == 200
+      2 => expect eve.put("/rounds/{id}", audio_plan.replace("snare", "kick")).status() == 200
+      3 => expect eve.delete("/rounds/{id}").status() == 204
+      else => {
+        for _ in 0..2 { expect eve.delete("/rounds/{id}/audio").status() == 204 }
+        expect frames(eve, id) == [0; 8]
+      }
+    }
+
+    expect becomes_true(1m, () => count_files_containing("old sample") == 0)
+    expect frames(eve, other) == [3, 2, 4, 3, 2, 2, 2, 2]
   })
 }

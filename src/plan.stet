@@ -32,19 +32,16 @@ pub data Plan is Json { title: Name, methods: Methods, clips: Clips, limits: Lim
 // Returns the field in which a name is used twice, if there is one. This isn't a `where`, since a
 // saved plan has to stay readable when Unicode's rules for comparing names change.
 pub fn Plan.field_with_repeat(self) -> Str? {
-  if has_repeat(@methods.map(name => unicode.name_key(name))) { return "methods" }
-  if has_repeat(@clips.map(clip => unicode.name_key(clip.name))) { return "clips" }
+  if has_repeat(@method_keys()) { return "methods" }
+  if has_repeat(@clip_keys()) { return "clips" }
   none
 }
 
 fn has_repeat(keys: [Text]) -> Bool { Set.of(keys).size < keys.size }
 
-pub fn Plan.find_clip(self, name: Str) -> Size? {
-  key = unicode.name_key(name)
-  @clips.find_where(clip => unicode.name_key(clip.name) == key)
-}
+// Two names are the same if their keys are.
+pub fn Plan.method_keys(self) -> List<Text> { @methods.map(name => unicode.name_key(name)) }
+pub fn Plan.clip_keys(self) -> List<Text> { @clips.map(clip => unicode.name_key(clip.name)) }
 
-pub fn Plan.find_method(self, name: Str) -> Size? {
-  key = unicode.name_key(name)
-  @methods.find_where(method => unicode.name_key(method) == key)
-}
+pub fn Plan.find_method(self, name: Str) -> Size? { @method_keys().find(unicode.name_key(name)) }
+pub fn Plan.find_clip(self, name: Str) -> Size? { @clip_keys().find(unicode.name_key(name)) }

@@ -43,3 +43,17 @@ pub fn ClipAudio.shapes(self) -> List<Shape> {
 }
 
 pub fn ClipAudio.stored_bytes(self) -> Size { @shapes().sum(shape => shape.sample_bytes()) }
+
+// `audio` is for the clips of `from`. Returns it for those of `to`, with each recording under the
+// same names as before.
+pub fn follow_names(audio: [ClipAudio], from: Plan, to: Plan) -> List<ClipAudio> {
+  methods = old_places(from.method_keys(), to.method_keys())
+  old_places(from.clip_keys(), to.clip_keys()).map(clip => {
+    kept = audio[clip else return ClipAudio.empty(to)]
+    ClipAudio { ..kept, methods: methods.map(method => kept.methods[try method]) }
+  })
+}
+
+fn old_places(old_keys: [Text], new_keys: [Text]) -> List<Size?> {
+  new_keys.map(key => old_keys.find(key))
+}

@@ -7,6 +7,7 @@ import server/verbs { Verbs }
 import ./access
 import ./paging { PageWanted, RoundList, RoundSummary }
 import ./plan { Plan }
+import ./recordings
 import ./report { Report }
 import ./state { database, Round, Status }
 
@@ -64,7 +65,16 @@ fn show(caller: SignedIn<Text>, request: Request, id: Str) -> RoundReply {
 fn replace_plan(caller: SignedIn<Text>, request: Request, id: Str, plan: Plan) -> Response {
   refuse_repeated_names(plan)
   database.write(request, caller, (state, tx) => {
-    access.engineer(state, tx.user_id, id).round.status.must_be(:draft)
+    engineer = access.engineer(state, tx.user_id, id)
+    engineer.round.status.must_be(:draft)
+    if state.has_audio(id) {
+      moved = recordings.follow_names(engineer.audio(state), engineer.round.plan, plan)
+      state.drop_audio(id)
+      for clip, audio in moved {
+        if not audio.shapes().is_empty() { state.audio.put((id, clip), Private(tx.user_id, audio)) }
+      }
+    }
+
     round = Round { plan }
     state.rounds.put(id, Private(tx.user_id, round))
     http.json_of(200, reply_for(id, round))
@@ -74,6 +84,7 @@ fn replace_plan(caller: SignedIn<Text>, request: Request, id: Str, plan: Plan) -
 fn delete(caller: SignedIn<Text>, request: Request, id: Str) -> Response {
   database.write(request, caller, (state, tx) => {
     access.engineer(state, tx.user_id, id).round.status.must_be(:draft)
+    state.drop_audio(id)
     state.rounds.remove(id)
     http.empty(204)
   })

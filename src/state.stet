@@ -175,6 +175,10 @@ pub State is saved_state.Stored {
     )
     proved require kept_audio_is_fixed
 
+    audio_fits = rounds.all_changes(before.rounds, (id, _, _) => after.audio_fits(id))
+      and audio.all_changes(before.audio, ((id, _), _, _) => after.audio_fits(id))
+    tx.guard_rule("audio is kept only for the versions in its round's plan", audio_fits)
+
     has_room =
       seats.all_changes(before.seats, ((round_id, _), _, _) => seats.count_under(round_id) <= 200)
     tx.guard_rule("a round has at most 200 listeners", has_room, message: "The round is full.")
@@ -232,4 +236,19 @@ fn State.round(self, round_id: Str, reader: Reader) -> Round? {
 fn State.open_plan(self, round_id: Str, reader: Reader) -> Plan? {
   round = try @round(round_id, reader)
   if round.status == :open { round.plan } else { none }
+}
+
+pub fn State.has_audio(self, round_id: Str) -> Bool { @audio.count_under(round_id) > 0 }
+
+pub fn State.drop_audio(edit self, round_id: Str) { _ = @audio.remove_range(:under(round_id)) }
+
+fn State.audio_fits(self, round_id: Str) -> Bool {
+  @audio.all().under(round_id).to_list().all((((_, clip), stored)) => {
+    reader = private_rows.read_as(stored.owner)
+    round = @round(round_id, reader) else return false
+    audio = contents(stored, reader)
+    0 <= clip < round.plan.clips.size
+      and audio.methods.size == round.plan.methods.size
+      and not audio.shapes().is_empty()
+  })
 }

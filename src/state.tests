@@ -281,6 +281,23 @@ test "only its engineer changes a round's audio, in a draft, or drops it after t
     == (user_id == "eve" and status != :open)
 }
 
+test "audio is kept only for the versions in its round's plan" {
+  broken = "audio is kept only for the versions in its round's plan"
+  var draft = with_round(:draft)
+  expect broken_rule(draft, "eve", state => state.put_audio(whole_clip(), each(-1, 1))) == broken
+  for audio in [ClipAudio.empty(small_plan()), ClipAudio { ..whole_clip(), methods: [none] }] {
+    expect broken_rule(draft, "eve", state => state.put_audio(audio)) == broken
+  }
+
+  draft.put_audio(whole_clip())
+  expect broken_rule(draft, "eve", state => state.put_draft("r", plan_sized(3, 1))) == broken
+  expect broken_rule(draft, "eve", state => state.rounds.remove("r")) == broken
+  expect is_allowed(draft, "eve", state => {
+    state.drop_audio("r")
+    state.rounds.remove("r")
+  })
+}
+
 test "an engineer has at most 4 GiB of audio, in all of their rounds" {
   var before = with_round(:draft)
   before.put_draft("s", plan_sized(2, 31))
