@@ -44,6 +44,15 @@ pub fn ClipAudio.shapes(self) -> List<Shape> {
 
 pub fn ClipAudio.stored_bytes(self) -> Size { @shapes().sum(shape => shape.sample_bytes()) }
 
+pub fn ClipAudio.is_complete(self) -> Bool {
+  @original is not none and @degraded is not none and @methods.all(method => method is not none)
+}
+
+pub fn ClipAudio.has_one_format(self) -> Bool {
+  shapes = @shapes()
+  shapes.all(shape => shape.format == shapes[0].format)
+}
+
 // `audio` is for the clips of `from`. Returns it for those of `to`, with each recording under the
 // same names as before.
 pub fn follow_names(audio: [ClipAudio], from: Plan, to: Plan) -> List<ClipAudio> {

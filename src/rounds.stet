@@ -7,7 +7,7 @@ import server/verbs { Verbs }
 import ./access
 import ./paging { PageWanted, RoundList, RoundSummary }
 import ./plan { Plan }
-import ./recordings
+import ./recordings { ClipAudio }
 import ./report { Report }
 import ./state { database, Round, Status }
 
@@ -92,12 +92,31 @@ fn delete(caller: SignedIn<Text>, request: Request, id: Str) -> Response {
 
 fn open(caller: SignedIn<Text>, request: Request, id: Str) -> Response {
   database.write(request, caller, (state, tx) => {
-    draft = access.engineer(state, tx.user_id, id).round
+    engineer = access.engineer(state, tx.user_id, id)
+    draft = engineer.round
     draft.status.must_be(:draft)
+    if state.has_audio(id) and audio_refusal(draft.plan, engineer.audio(state)) is some(refusal) {
+      return http.json(409, json.encode(refusal))
+    }
+
     round = Round { ..draft, status: :open }
     state.rounds.put(id, Private(tx.user_id, round))
     http.json_of(200, reply_for(id, round))
   })
+}
+
+// It has the form of any other refusal, but isn't an Error, whose message can't hold a clip's name.
+data Refusal is Json { error: Text, message: Text }
+
+fn audio_refusal(plan: Plan, audio: [ClipAudio]) -> Refusal? {
+  if audio.find_where(clip => not clip.is_complete()) is some(at) {
+    message = "a version of {plan.clips[at].name} has no audio"
+    return Refusal { error: "audio_missing", message }
+  }
+
+  at = try audio.find_where(clip => not clip.has_one_format())
+  message = "the versions of {plan.clips[at].name} differ in rate, channels or bits"
+  Refusal { error: "audio_mismatch", message }
 }
 
 // The report is made in the same change that closes the round, so it has every score that was

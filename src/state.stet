@@ -179,6 +179,25 @@ pub State is saved_state.Stored {
       and audio.all_changes(before.audio, ((id, _), _, _) => after.audio_fits(id))
     tx.guard_rule("audio is kept only for the versions in its round's plan", audio_fits)
 
+    opens_playable = rounds.all_changes(before.rounds, (round_id, _, later) => {
+      stored = later else return true
+      reader = private_rows.read_as(stored.owner)
+      round = contents(stored, reader)
+      round.status != :open
+        or not after.has_audio(round_id)
+        or every clip in 0..round.plan.clips.size {
+          audio.get((round_id, clip))?.read(reader) is some(versions)
+            and versions.is_complete()
+            and versions.has_one_format()
+        }
+    })
+
+    kept_opens_playable = tx.keeps_rule(
+      "a round opens with all of its audio or none, in one format for each clip",
+      opens_playable,
+    )
+    proved require kept_opens_playable
+
     has_room =
       seats.all_changes(before.seats, ((round_id, _), _, _) => seats.count_under(round_id) <= 200)
     tx.guard_rule("a round has at most 200 listeners", has_room, message: "The round is full.")

@@ -298,6 +298,31 @@ test "audio is kept only for the versions in its round's plan" {
   })
 }
 
+test "a round opens with all of its audio or none, in one format for each clip" {
+  plan = plan_sized(2, 2)
+  var draft = State {}
+  draft.put_draft("r", plan)
+  expect is_allowed(draft, "eve", state => state.move_round(:open, plan))
+
+  broken = "a round opens with all of its audio or none, in one format for each clip"
+  draft.put_audio(whole_clip())
+  expect broken_rule(draft, "eve", state => state.move_round(:open, plan)) == broken
+
+  odd: Recording? = each(none, some(recording(rate: 44_100)))
+  draft.put_audio(
+    each(
+      ClipAudio { ..whole_clip(), original: odd },
+      ClipAudio { ..whole_clip(), degraded: odd },
+      ClipAudio { ..whole_clip(), methods: [recording(), odd] },
+    ),
+    clip: 1,
+  )
+  expect broken_rule(draft, "eve", state => state.move_round(:open, plan)) == broken
+
+  draft.put_audio(ClipAudio { ..whole_clip(), degraded: recording(frames: 2) }, clip: 1)
+  expect is_allowed(draft, "eve", state => state.move_round(:open, plan))
+}
+
 test "an engineer has at most 4 GiB of audio, in all of their rounds" {
   var before = with_round(:draft)
   before.put_draft("s", plan_sized(2, 31))
