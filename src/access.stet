@@ -2,7 +2,7 @@
 import error
 import server/private_rows { Private, Reader }
 import ./plan { Plan, Score }
-import ./recordings { ClipAudio }
+import ./recordings { ClipAudio, Playback }
 import ./report { Report, Submission }
 import ./sheet { BlindTrial, CuedTrial }
 import ./state { are_ratings_of, contents, Round, Seat, State, Status, TrialKey }
@@ -128,6 +128,8 @@ pub fn Listener.title(self) -> Str { @round.plan.title }
 
 pub fn Listener.status(self) -> Status { @round.status }
 
+pub fn Listener.has_audio(self, state: State) -> Bool { state.has_audio(@round_id) }
+
 pub fn Listener.trials(self, state: State) -> List<BlindTrial> {
   spec rows = state.trial_rows(@round_id, @id)
   claim result.size == rows.size
@@ -143,6 +145,20 @@ pub fn Listener.trials(self, state: State) -> List<BlindTrial> {
     trial = contents(stored, @reader)
     sheet.blind(number, @round.plan.clips[trial.clip].name, trial)
   })
+}
+
+// `code` is one of the trial's, or "reference" for the original.
+pub fn Listener.playback(self, state: State, number: Int, code: Str) -> Playback {
+  @round.status.must_be(:open)
+  if not @has_audio(state) {
+    fail error.new(404, "the round has no audio", code: "no_audio")
+  }
+
+  trial = contents(error.found(state.trials.get((@round_id, @id, number))), @reader)
+  version = if code == "reference" { :original } else { error.found(trial.version_behind(code)) }
+  stored =
+    state.audio.get((@round_id, trial.clip)) else panic("a round opens with all of its audio")
+  contents(stored, @reader).playback(version)
 }
 
 // Saves the scores for one trial, in place of any that the listener gave before.

@@ -1,12 +1,14 @@
 // The listener's routes. Each handler only passes its inputs to a function that secrecy.stet
 // covers, so put any new logic there.
 import json { Json }
+import server/blobs
 import server/http { Request, Response, SignedIn }
 import server/private_rows
 import server/verbs { Verbs }
 import ./access
 import ./paging { PageWanted, RoundList, RoundSummary }
 import ./plan { Score }
+import ./recordings { Playback }
 import ./sheet { BlindTrial }
 import ./state { database, State, Status, TrialKey }
 import ./trial { Trial }
@@ -15,6 +17,7 @@ pub fn add_routes(edit router: http.Router<Text>) {
   router.read("GET /listening", list)
   router.read("GET /listening/:id", show)
   router.write("PUT /listening/:id/trials/:number", rate)
+  router.stream("GET /listening/:id/trials/:number/audio/:code", play)
 }
 
 fn list(caller: SignedIn<Text>, request: Request, wanted: PageWanted) -> RoundList {
@@ -31,7 +34,13 @@ pub fn list_reply(state: State, user_id: Str, wanted: PageWanted) -> RoundList {
   RoundList { rounds: page.items, next: page.next }
 }
 
-pub data SheetReply is Json { id: Text, title: Text, status: Status, trials: List<BlindTrial> }
+pub data SheetReply is Json {
+  id: Text,
+  title: Text,
+  status: Status,
+  has_audio: Bool,
+  trials: List<BlindTrial>,
+}
 
 fn show(caller: SignedIn<Text>, request: Request, id: Str) -> SheetReply {
   database.read(request, state => sheet_reply(state, caller.id, id))
@@ -43,8 +52,40 @@ pub fn sheet_reply(state: State, user_id: Str, id: Str) -> SheetReply {
     id,
     title: listener.title(),
     status: listener.status(),
+    has_audio: listener.has_audio(state),
     trials: listener.trials(state),
   }
+}
+
+fn play(
+  caller: SignedIn<Text>,
+  edit out: http.Stream,
+  request: Request,
+  id: Str,
+  number: Int,
+  code: Str,
+) {
+  send_wav(
+    database.read(request, state => audio_reply(state, caller.id, id, number, code)),
+    edit out,
+  )
+}
+
+pub fn audio_reply(state: State, user_id: Str, id: Str, number: Int, code: Str) -> Playback {
+  access.listener(state, user_id, id).playback(state, number, code)
+}
+
+// The library's own ways to send a file would add its length and an ETag, which differ by version.
+fn send_wav(playback: Playback, edit out: http.Stream) {
+  (size, samples) = (playback.shape.file_size(), playback.samples.blob)
+  out.send_with(http.bytes(200, "audio/wav", []), to => {
+    to.set_length(size)
+    to.add(playback.shape.header())
+    blobs.read(database.upload_folder(), samples, 0, samples.size, piece => to.add(piece))
+    while to.size_so_far < size {
+      to.add(List.filled(min(size - to.size_so_far, 65_536), u8(0)))
+    }
+  })
 }
 
 pub data NewScores is Json { scores: Map<Text, Score> }

@@ -26,6 +26,7 @@ claim never uses private_rows.read_as except [access.engineer, access.listener, 
 claim never uses access.listener except [
   listening.list_reply,
   listening.sheet_reply,
+  listening.audio_reply,
   listening.save_scores,
 ]
 

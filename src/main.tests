@@ -8,8 +8,8 @@ import server/two_worlds
 import ./plan { Clip, Plan }
 import ./sheet { CuedTrial }
 import ./scenes {
-  cue_sheet, draft_round, enroll, new_listener, open_round, put_scores, rate, sample_plan, sign_up,
-  upload, version_name, version_names, sample_file,
+  cue_sheet, draft_round, enroll, hear, new_listener, open_round, put_scores, rate, sample_plan,
+  sign_up, upload, version_name, version_names, sample_file,
 }
 
 with scenarios
@@ -482,8 +482,12 @@ fn set_up_team(name: Str) -> Customer {
     .replace(`"clips"`, `"limits": ` + limits + `, "clips"`)
   ids = List.filled_by(3, _ => engineer.post("/rounds", plan).text_at("id"))
   expect engineer.put("/rounds/{ids[0]}", plan).status() == 200
-  for version in version_names {
-    expect upload(engineer, ids[0], "aria", version, sample_file("aria", version)).status() == 200
+  for id in ids {
+    for version in version_names {
+      for clip in ["cello", "aria", "snare"] {
+        expect upload(engineer, id, clip, version, sample_file(clip, version)).status() == 200
+      }
+    }
   }
 
   for id in ids[1..] {
@@ -491,6 +495,7 @@ fn set_up_team(name: Str) -> Customer {
     expect enroll(engineer, id, listener.name).status() == 201
     expect listener.get("/listening/{id}").status() == 200
     trial = cue_sheet(engineer, id, listener.name)[0]
+    expect hear(listener, id, trial.number, trial.cues[0].code).status() == 200
     expect rate(listener, id, trial, (_, _) => 50).status() == 200
   }
 

@@ -53,6 +53,20 @@ pub fn ClipAudio.has_one_format(self) -> Bool {
   shapes.all(shape => shape.format == shapes[0].format)
 }
 
+// What a listener is sent: a file of this shape, which has these samples and then silence.
+pub data Playback { shape: Shape, samples: attachments.File }
+
+// The shape is the longest version's, whichever is played, so that it tells a listener nothing.
+pub fn ClipAudio.playback(self, version: Version) -> Playback {
+  recording = @get(version) else panic("a round opens with all of its audio")
+  Playback { shape: @longest(), samples: recording.samples }
+}
+
+fn ClipAudio.longest(self) -> Shape {
+  shapes = @shapes()
+  shapes.max_by(shape => shape.frames) else panic("a round opens with all of its audio")
+}
+
 // `audio` is for the clips of `from`. Returns it for those of `to`, with each recording under the
 // same names as before.
 pub fn follow_names(audio: [ClipAudio], from: Plan, to: Plan) -> List<ClipAudio> {

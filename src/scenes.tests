@@ -104,3 +104,7 @@ pub fn draft_with_audio(engineer: TestClient) -> Text {
 
   id
 }
+
+pub fn hear(listener: TestClient, id: Str, number: Int, code: Str) -> Reply {
+  listener.get("/listening/{id}/trials/{number}/audio/{code}")
+}

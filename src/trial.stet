@@ -42,6 +42,11 @@ pub fn Trial.is_dealt_like(self, other: Trial) -> Bool {
   @clip == other.clip and @codes == other.codes and @versions == other.versions
 }
 
+// Returns none unless the code is one of this trial's.
+pub fn Trial.version_behind(self, code: Str) -> Version? {
+  @versions[try @codes.find_where(known => known == code)]
+}
+
 // Returns none unless there's a score for each of this trial's codes, and for no other.
 pub fn Trial.with_scores(self, by_code: Map<Text, Score>) -> Trial? {
   claim (result is not none)

@@ -1,4 +1,4 @@
-// Reads the WAV files that engineers upload, a piece at a time.
+// Reads the WAV files that engineers upload, a piece at a time, and makes those that listeners get.
 import error
 import streams
 
@@ -23,6 +23,30 @@ pub fn Shape.sample_bytes(self) -> Size { @frames * @format.frame_bytes() }
 // WAV's number for the kind of sample.
 fn Format.tag(self) -> u16 {
   if @bits == 32 { 3 } else { 1 }
+}
+
+const header_size = 44
+
+// An odd number of sample bytes is followed by a pad byte.
+pub fn Shape.file_size(self) -> Size { header_size + @sample_bytes().round_up(2) }
+
+// Returns what comes before the samples in a plain file.
+pub fn Shape.header(self) -> List<u8> {
+  claim result.size == header_size
+
+  var header = copy "RIFF".bytes
+  header.put_le32(u32(@file_size() - 8))
+  header.extend("WAVEfmt ")
+  header.put_le32(16)
+  header.put_le16(@format.tag())
+  header.put_le16(u16(@format.channels))
+  header.put_le32(u32(@format.rate))
+  header.put_le32(u32(@format.rate * @format.frame_bytes()))
+  header.put_le16(u16(@format.frame_bytes()))
+  header.put_le16(u16(@format.bits))
+  header.extend("data")
+  header.put_le32(u32(@sample_bytes()))
+  header
 }
 
 // An extensible header has this tag. Its real one comes later, and is followed by these bytes.

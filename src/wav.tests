@@ -62,6 +62,15 @@ test "each accepted format is read, whatever its tags and however it arrives" {
   for size in 0..tagged.size { expect is_refused(tagged[..size], step) }
 }
 
+test "a file that's made for a listener has a plain header" {
+  (tag, bits) = each((1, 16), (1, 24), (3, 32))
+  (channels, rate, frames) = (each(1, 2), each(8_000, 192_000), each(1, 2, 3))
+  shape = Shape { format: Format { rate, channels, bits }, frames }
+  header = Header { tag: u16(tag), channels: u16(channels), rate: u32(rate), bits: u16(bits) }
+  expected = wav_file(counting(frames * channels * bits / 8), header)
+  expect shape.header() == expected[..44] and shape.file_size() == expected.size
+}
+
 test "the last pad byte may be left out, if the header doesn't count it" {
   padded = wav_file(counting(3), Header { bits: 24 })
   var bare = copy padded[..padded.size - 1]

@@ -2,13 +2,14 @@
 // isn't a scene, since those don't hash passwords as the built server does.
 //
 // Eve has two rounds with the same scores, and closed only the first. In each, nine listeners rated
-// ten clips with leads of 8 to 16, and a tenth rated one with a lead of -100.
+// ten clips with leads of 8 to 16, and a tenth rated one with a lead of -100. It's also from before
+// rounds had audio.
 import exec
 import io
 import json { Json }
 import settings
 import web
-import ./support/built { log_in, Made, start }
+import ./support/built { log_in, Made, refusal_of, start }
 
 const old_data = embed "data_before_weights/"
 
@@ -20,6 +21,24 @@ fn check_report(engineer: web.Client, id: Str, best: Str, overall: Str) {
   if found.0 != best or found.1 != overall { panic("the report says {found}") }
 }
 
+// A listener has nothing to hear, and can give their first trial's scores again.
+fn check_listening(url: Url, engineer: web.Client, id: Str) {
+  panel = json.parse(engineer.get("/rounds/{id}/listeners").body)
+  listener = log_in(url, panel.at("listeners").item(0).at("name").text())
+  sheet = json.parse(listener.get("/listening/{id}").body)
+  if sheet.at("has_audio").bool() { panic("an old round has audio") }
+  if refusal_of(listener.send("/listening/{id}/trials/1/audio/reference", web.Request {}))
+      != (404, "no_audio") {
+    panic("an old round's reference isn't refused")
+  }
+
+  trial = sheet.at("trials").item(0)
+  (codes, given) = (trial.at("codes").decode<List<Text>>(), trial.at("scores").decode<List<Int>>())
+  scores = Map.of_pairs(List.filled_by(codes.size, at => (codes[at], given[at])))
+  body = json.object().put("scores", scores).finish()
+  _ = listener.request("/listening/{id}/trials/1", web.Request { method: "PUT", body: :json(body) })
+}
+
 fn main() {
   url = settings.url("URL") else panic("URL isn't set")
   io.make_folders("data")
@@ -27,6 +46,7 @@ fn main() {
   server = start()
   eve = log_in(url, "eve")
   [closed, open] = eve.get_json<Listed>("/rounds").rounds else panic("a round is missing")
+  check_listening(url, eve, open.id)
   _ = eve.post("/rounds/{open.id}/close", :empty)
 
   check_report(

@@ -43,3 +43,10 @@ pub fn largest_plan(methods: Size) -> Plan {
     clips: List.filled_by(max_clips, at => Clip { name: long_name(at), material: long_name(at) }),
   }
 }
+
+// Returns a refusal's status and code.
+pub fn refusal_of(sent: web.SendResult) -> (Int, Text) {
+  :response(response) = sent else panic("there's no response: {sent}")
+  if response.ok() { panic("a request wasn't refused") }
+  (response.status, response.json().at("error").text())
+}
