@@ -1,11 +1,16 @@
 // These tests upload audio to the real server, on a simulated network, disk and clock. The numbered
 // cases are from the ticket that added audio.
 import json
-import server/scenarios { anonymous, becomes_true, count_files_containing, kill, start, TestClient }
+import sim
+import tasks
+import server/scenarios {
+  anonymous, becomes_true, count_files_containing, kill, start, TestClient, wait, write_bytes,
+}
 import ./main
 import ./plan { Clip }
 import ./scenes {
-  audio_plan, draft_round, draft_with_audio, sample_file, sign_up, upload, version_names,
+  audio_path, cue_sheet, hear, new_listener, version_name, audio_plan, draft_round,
+  draft_with_audio, sample_file, sign_up, upload, version_names,
 }
 import ./sounds { bad_files, chunk, format_chunk, Header, riff, samples_16, tag_chunk, wav_file }
 
@@ -264,5 +269,124 @@ test "a round whose audio has all gone opens without any" {
     }
 
     expect eve.post("/rounds/{id}/open", "").status() == 200
+  })
+}
+
+// Opens the round if it's still a draft, and returns the samples that a new listener hears.
+fn samples_heard(engineer: TestClient, id: Str, clip: Str, version: Str) -> List<u8> {
+  _ = engineer.post("/rounds/{id}/open", "")
+  ann = new_listener(engineer, id, "ann")
+  for trial in cue_sheet(engineer, id, "ann") {
+    for cue in trial.cues {
+      if trial.clip != clip or version_name(cue) != version { continue }
+      return copy hear(ann, id, trial.number, cue.code).bytes()[44..]
+    }
+  }
+
+  panic("no such version")
+}
+
+const new_samples = "a new take of it"
+
+// Sends a new upload of snare's wsola, but for its last four bytes.
+fn start_upload(engineer: TestClient, id: Str) {
+  file = wav_file(new_samples)
+  var head = "PUT {audio_path(id, "snare", "wsola")} HTTP/1.1\r\nhost: 127.0.0.1\r\n"
+  for (name, value) in engineer.headers { head.add("{name}: {value}\r\n") }
+  head.add("content-length: {file.size}\r\n\r\n")
+  expect write_bytes("upload", concat([head, file[..file.size - 4]]), 1s).end is :gave_up
+}
+
+fn finish_upload() -> Text { write_bytes("upload", new_samples.last_bytes(4), 5s).body }
+
+test "case 7: an upload that's half sent when the round opens is refused" {
+  with_server(() => {
+    eve = sign_up("eve")
+    id = draft_with_audio(eve)
+    start_upload(eve, id)
+    expect eve.post("/rounds/{id}/open", "").status() == 200
+    refusal = finish_upload()
+    expect refusal.starts_with("HTTP/1.1 409") and refusal.contains("round_is_open")
+    expect samples_heard(eve, id, "snare", "wsola") == samples_16([10, 11, 12, 0])
+    expect count_files_containing("a new take") == 0
+  })
+}
+
+test "an upload that's half sent when the plan is replaced goes by the new plan" {
+  with_server(() => {
+    eve = sign_up("eve")
+    id = draft_with_audio(eve)
+    start_upload(eve, id)
+    _ = eve.put("/rounds/{id}", plan_with(["wsola", "vocoder"], ["aria", "snare"]))
+    expect finish_upload().starts_with("HTTP/1.1 200")
+    expect frames(eve, id) == [2, 2, 2, 2, 3, 2, 8, 4]
+
+    start_upload(eve, id)
+    _ = eve.put("/rounds/{id}", plan_with(["psola", "vocoder"], ["aria", "snare"]))
+    expect finish_upload().contains("unknown_version")
+    expect frames(eve, id) == [2, 2, 0, 2, 3, 2, 0, 4]
+  })
+}
+
+test "an upload that's broken off changes nothing" {
+  with_server(() => {
+    eve = sign_up("eve")
+    id = draft_with_audio(eve)
+    start_upload(eve, id)
+    match each(0..3) {
+      0 => scenarios.close("upload")
+      1 => wait(2m)
+      else => {
+        kill()
+        start([])
+      }
+    }
+
+    expect becomes_true(1m, () => count_files_containing("a new take") == 0)
+    expect samples_heard(eve, id, "snare", "wsola") == samples_16([10, 11, 12, 0])
+  })
+}
+
+// With `only: []` there are no faults, and just the order of the server's tasks changes.
+test "uploads that race with each other and the opening are kept exactly if they were accepted" {
+  with_server(() => {
+    eve = sign_up("eve")
+    id = draft_with_audio(eve)
+    replies = simulate(only: [], () => tasks.map_index(3, at => {
+      if at == 2 {
+        wait(Duration.from_ms(Sim.below(40)))
+        return eve.post("/rounds/{id}/open", "")
+      }
+
+      upload(eve, id, "aria", version_names[at], wav_file(new_samples))
+    }))
+
+    expect replies[2].status() == 200
+    stored = frames(eve, id)
+    for at in 0..2 {
+      expect (replies[at].status(), stored[4 + at]) is (200, 8) | (409, 2)
+    }
+  })
+}
+
+// This runs many times, with a crash, a power loss or a failing disk at each write in turn.
+test "whatever fails, a version is its old file or its new one, and an accepted one is kept" {
+  with_server(() => {
+    eve = sign_up("eve")
+    id = draft_with_audio(eve)
+    reply = simulate(() => upload(eve, id, "snare", "wsola", wav_file(new_samples)))
+    heard = samples_heard(eve, id, "snare", "wsola")
+    if heard != new_samples.bytes {
+      expect reply.end is not :status(200) and heard == samples_16([10, 11, 12, 0])
+    }
+  })
+}
+
+test "whatever fails as a plan is replaced, each name keeps its own file" {
+  with_server(() => {
+    eve = sign_up("eve")
+    id = draft_with_audio(eve)
+    _ = simulate(() => eve.put("/rounds/{id}", plan_with(["wsola", "vocoder"], ["aria", "snare"])))
+    expect samples_heard(eve, id, "snare", "wsola") == samples_16([10, 11, 12, 0])
   })
 }

@@ -11,6 +11,7 @@ import ./scenes {
   cue_sheet, draft_round, enroll, hear, new_listener, open_round, put_scores, rate, sample_plan,
   sign_up, upload, version_name, version_names, sample_file,
 }
+import ./sounds { chunk, format_chunk, Header, riff, tag_chunk, wav_file }
 
 with scenarios
 
@@ -469,6 +470,47 @@ test "nothing that a listener is sent, even a refusal, depends on what's behind 
 
     if is_closed { expect eve.post("/rounds/{id}/close", "").status() == 200 }
     expect put_scores(ann, id, 1, scores).status() == if is_closed { 409 } else { 200 }
+  })
+}
+
+// The versions differ in length, and in their files' headers and tags. They're all silent, so that
+// the replies can be compared byte for byte.
+test "nothing but its samples tells a listener which version they're played" {
+  set_time_limit(5m)
+  plan = `{"title": "a", "methods": ["b", "c"], "clips": [{"name": "d", "material": "e"}]}`
+  two_worlds.run(with_server, worlds => {
+    (eve, ann) = (sign_up("eve"), sign_up("ann"))
+    id = draft_round(eve, plan)
+    for at, version in ["original", "degraded", "b", "c"] {
+      format = format_chunk(Header { is_extensible: at == 0 })
+      file = riff([format, tag_chunk(version), chunk("data", List.filled(2 * at + 2, u8(0)))])
+      expect upload(eve, id, "d", version, file).status() == 200
+    }
+
+    _ = worlds.secretly_either(
+      owner: eve,
+      outsiders: [ann],
+      () => deal_to_ann(eve, id, plan, [1, 2, 3]),
+      () => deal_to_ann(eve, id, plan, [0, 0, 0]),
+    )
+
+    expect upload(ann, id, "d", "b", sample_file("aria", "wsola")).status() == 404
+    sheet = ann.get("/listening/{id}")
+    codes = List.filled_by(4, at => sheet.text_at("trials.0.codes.{at}"))
+    expect put_scores(ann, id, 1, Map.of(codes, code => (code, 50))).status() == 200
+    for code in codes + ["reference"] {
+      path = "/listening/{id}/trials/1/audio/{code}"
+      for asker in [
+        ann,
+        ann.with_header("range", "bytes=48-"),
+        ann.with_header("if-none-match", "*"),
+      ] {
+        expect asker.get(path).bytes() == wav_file([0; 8])
+      }
+
+      expect ann.call("HEAD", path, "").header("content-length") == "52"
+      expect hear(ann, id, 2, code).status() == 404
+    }
   })
 }
 
