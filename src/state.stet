@@ -175,8 +175,13 @@ pub State is saved_state.Stored {
     )
     proved require kept_audio_is_fixed
 
-    audio_fits = rounds.all_changes(before.rounds, (id, _, _) => after.audio_fits(id))
-      and audio.all_changes(before.audio, ((id, _), _, _) => after.audio_fits(id))
+    audio_fits = rounds.all_changes(before.rounds, (id, _, _) => {
+      audio.all().under(id).to_list().all(((key, stored)) => after.has_place_for(key, stored))
+    })
+      and audio.all_changes(before.audio, (key, _, later) => {
+        after.has_place_for(key, later else return true)
+      })
+
     tx.guard_rule("audio is kept only for the versions in its round's plan", audio_fits)
 
     opens_playable = rounds.all_changes(before.rounds, (round_id, _, later) => {
@@ -261,13 +266,11 @@ pub fn State.has_audio(self, round_id: Str) -> Bool { @audio.count_under(round_i
 
 pub fn State.drop_audio(edit self, round_id: Str) { _ = @audio.remove_range(:under(round_id)) }
 
-fn State.audio_fits(self, round_id: Str) -> Bool {
-  @audio.all().under(round_id).to_list().all((((_, clip), stored)) => {
-    reader = private_rows.read_as(stored.owner)
-    round = @round(round_id, reader) else return false
-    audio = contents(stored, reader)
-    0 <= clip < round.plan.clips.size
-      and audio.methods.size == round.plan.methods.size
-      and not audio.shapes().is_empty()
-  })
+fn State.has_place_for(self, key: ClipKey, stored: Private<ClipAudio>) -> Bool {
+  reader = private_rows.read_as(stored.owner)
+  round = @round(key.0, reader) else return false
+  audio = contents(stored, reader)
+  0 <= key.1 < round.plan.clips.size
+    and audio.methods.size == round.plan.methods.size
+    and not audio.shapes().is_empty()
 }
