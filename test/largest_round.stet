@@ -1,6 +1,5 @@
 // Runs the largest round that the limits allow through the built server: 10 methods, 100 clips of
 // different materials, the longest names, and 200 listeners who rate everything at the same time.
-import error
 import exec
 import json { Json }
 import settings
@@ -8,7 +7,7 @@ import tasks
 import web
 import /src/plan { max_methods }
 import /src/sheet { Cue, CuedTrial }
-import ./support/built { largest_plan, long_name, Made, sign_up, start }
+import ./support/built { largest_plan, long_name, Made, sign_up, start, timed }
 
 const listeners = 200
 
@@ -48,12 +47,6 @@ fn check_report(report: json.Node) {
       panic("the wrong materials are named")
     }
   }
-}
-
-fn timed(what: Str, step: fn() fails error.Error) {
-  began = Clock.monotonic()
-  step()
-  Console.print("{what} took {(Clock.monotonic() - began).ms()} ms")
 }
 
 fn main() {

@@ -50,3 +50,9 @@ pub fn refusal_of(sent: web.SendResult) -> (Int, Text) {
   if response.ok() { panic("a request wasn't refused") }
   (response.status, response.json().at("error").text())
 }
+
+pub fn timed<E>(what: Str, step: fn() fails E) fails E {
+  began = Clock.monotonic()
+  step()
+  Console.print("{what} took {(Clock.monotonic() - began).ms()} ms")
+}
