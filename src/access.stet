@@ -97,6 +97,14 @@ pub fn Engineer.report(self, state: State) -> Report {
 
 // Returns the audio of each of the plan's clips.
 pub fn Engineer.audio(self, state: State) -> List<ClipAudio> {
+  claim result.size == @round.plan.clips.size
+  claim every clip, audio in result {
+    match state.audio.row((@round_id, clip)) {
+      some(stored) => identical(stored.read(@reader), some(audio))
+      none => audio.is_blank()
+    }
+  }
+
   List.filled_by(@round.plan.clips.size, clip => @clip_audio(state, clip))
 }
 

@@ -1,6 +1,7 @@
 // The engineer's routes for a round's audio.
 import error
 import json { Json }
+import unicode
 import server/attachments
 import server/http { Later, Request, Response, SignedIn }
 import server/private_rows { Private }
@@ -81,6 +82,19 @@ fn VersionName.find_in(self, plan: Plan) -> (Size, Version)? {
   }
 }
 
+spec fn VersionName.is_name_of(self, plan: Plan, clip: Size, version: Version) -> Bool {
+  plan.clips.get(clip) is some(listed)
+    and unicode.name_key(listed.name) == unicode.name_key(@clip)
+    and match version {
+      :original => @role == :original and @method is none
+      :degraded => @role == :degraded and @method is none
+      :method(at) => @role == :method
+        and @method is some(name)
+        and plan.methods.get(at) is some(method)
+        and unicode.name_key(method) == unicode.name_key(name)
+    }
+}
+
 fn receive(
   caller: SignedIn<Text>,
   edit out: http.Stream,
@@ -119,6 +133,18 @@ fn save(
   name: VersionName?,
   take new: Recording,
 ) -> Entry {
+  // It's stored under the clip and the version that were named, and every other one is left alone.
+  spec reader = private_rows.read_as(user_id)
+  claim if succeeds {
+    name is some(named)
+      and state.rounds.row(id)?.read(reader) is some(round)
+      and named.find_in(round.plan) is some((clip, version))
+      and named.is_name_of(round.plan, clip, version)
+      and state.audio.differs_only_at((old state).audio, (id, clip))
+      and state.audio.row((id, clip))?.read(reader) is some(saved)
+      and saved.only_adds((old state).audio.row((id, clip))?.read(reader), version, old new)
+  }
+
   engineer = access.engineer(state, user_id, id)
   (clip, version) = place_for(engineer.round, name)
   var audio = engineer.clip_audio(state, clip)

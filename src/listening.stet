@@ -8,7 +8,7 @@ import server/verbs { Verbs }
 import ./access
 import ./paging { PageWanted, RoundList, RoundSummary }
 import ./plan { Score }
-import ./recordings { Playback }
+import ./recordings { ClipAudio, Playback }
 import ./sheet { BlindTrial }
 import ./state { database, State, Status, TrialKey }
 import ./trial { Trial }
@@ -140,4 +140,38 @@ pub fn scores_are_saved(edit state: State, user_id: Str, id: Str, number: Int, n
   }
 
   _ = save_scores(edit state, user_id, id, number, new)
+}
+
+spec fn stored_audio(state: State, id: Str, clip: Int) -> ClipAudio? {
+  stored = try state.audio.row((id, clip))
+  stored.read(private_rows.read_as(stored.owner))
+}
+
+// Only an open round's listener is played anything. It's the version at the code's place in their
+// trial, which is where its score goes. Nothing calls this either.
+pub fn right_version_is_played(
+  state: State,
+  user_id: Str,
+  id: Str,
+  number: Int,
+  code: Str,
+) -> Playback {
+  spec wanted = (id, user_id, number)
+  claim succeeds
+    == (open_trial(state, wanted) is some(dealt)
+      and state.has_audio(id)
+      and (code == "reference" or any known in dealt.codes { known == code }))
+  claim if succeeds {
+    open_trial(state, wanted) is some(dealt)
+      and stored_audio(state, id, dealt.clip) is some(audio)
+      and if code == "reference" {
+        result.plays(audio.original)
+      } else {
+        every at, known in dealt.codes {
+          if known == code { result.plays(audio.get(dealt.versions[at])) }
+        }
+      }
+  }
+
+  audio_reply(state, user_id, id, number, code)
 }

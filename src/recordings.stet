@@ -34,6 +34,31 @@ pub fn ClipAudio.set(edit self, version: Version, take recording: Recording) {
   }
 }
 
+// Whether this is `before`, or else a blank, with just that one version replaced.
+pub spec fn ClipAudio.only_adds(
+  self,
+  before: ClipAudio?,
+  version: Version,
+  new: Recording,
+) -> Bool {
+  identical(@original, if version == :original { some(new) } else { before?.original })
+    and identical(@degraded, if version == :degraded { some(new) } else { before?.degraded })
+    and (if version is :method(at) { at < @methods.size } else { true })
+    and (if before is some(was) { @methods.size == was.methods.size } else { true })
+    and every at, method in @methods {
+      identical(
+        method,
+        if version == :method(at) {
+          some(new)
+        } else if before is some(was) {
+          was.methods[at]
+        } else {
+          none
+        },
+      )
+    }
+}
+
 // Returns the shape of each version that has been uploaded.
 pub fn ClipAudio.shapes(self) -> List<Shape> {
   var found = List<Shape>()
@@ -44,17 +69,28 @@ pub fn ClipAudio.shapes(self) -> List<Shape> {
 
 pub fn ClipAudio.stored_bytes(self) -> Size { @shapes().sum(shape => shape.sample_bytes()) }
 
+pub fn ClipAudio.is_blank(self) -> Bool {
+  @original is none and @degraded is none and @methods.all(method => method is none)
+}
+
 pub fn ClipAudio.is_complete(self) -> Bool {
   @original is not none and @degraded is not none and @methods.all(method => method is not none)
 }
 
 pub fn ClipAudio.has_one_format(self) -> Bool {
-  shapes = @shapes()
-  shapes.all(shape => shape.format == shapes[0].format)
+  format = @original?.shape.format
+  @degraded?.shape.format == format and @methods.all(method => method?.shape.format == format)
 }
 
 // What a listener is sent: a file of this shape, which has these samples and then silence.
 pub data Playback { shape: Shape, samples: attachments.File }
+
+// Whether it has this recording's samples, and room for all of them.
+pub spec fn Playback.plays(self, wanted: Recording?) -> Bool {
+  wanted is some(recording)
+    and identical(@samples, recording.samples)
+    and @shape.frames >= recording.shape.frames
+}
 
 // The shape is the longest version's, whichever is played, so that it tells a listener nothing.
 pub fn ClipAudio.playback(self, version: Version) -> Playback {
@@ -70,11 +106,30 @@ fn ClipAudio.longest(self) -> Shape {
 // `audio` is for the clips of `from`. Returns it for those of `to`, with each recording under the
 // same names as before.
 pub fn follow_names(audio: [ClipAudio], from: Plan, to: Plan) -> List<ClipAudio> {
+  claim result.size == to.clips.size
+  claim every clip, key in to.clip_keys() {
+    result[clip].methods.size == to.methods.size and match from.clip_keys().find(key) {
+      some(was) => result[clip].has_moved(audio[was], from, to)
+      none => result[clip].is_blank()
+    }
+  }
+
   methods = old_places(from.method_keys(), to.method_keys())
   old_places(from.clip_keys(), to.clip_keys()).map(clip => {
     kept = audio[clip else return ClipAudio.empty(to)]
     ClipAudio { ..kept, methods: methods.map(method => kept.methods[try method]) }
   })
+}
+
+spec fn ClipAudio.has_moved(self, was: ClipAudio, from: Plan, to: Plan) -> Bool {
+  identical(@original, was.original)
+    and identical(@degraded, was.degraded)
+    and every at, key in to.method_keys() {
+      match from.method_keys().find(key) {
+        some(place) => identical(@methods.get(at), was.methods.get(place))
+        none => @methods.get(at) is some(none)
+      }
+    }
 }
 
 fn old_places(old_keys: [Text], new_keys: [Text]) -> List<Size?> {

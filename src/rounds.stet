@@ -71,7 +71,7 @@ fn replace_plan(caller: SignedIn<Text>, request: Request, id: Str, plan: Plan) -
       moved = recordings.follow_names(engineer.audio(state), engineer.round.plan, plan)
       state.drop_audio(id)
       for clip, audio in moved {
-        if not audio.shapes().is_empty() { state.audio.put((id, clip), Private(tx.user_id, audio)) }
+        if not audio.is_blank() { state.audio.put((id, clip), Private(tx.user_id, audio)) }
       }
     }
 
@@ -99,6 +99,7 @@ fn open(caller: SignedIn<Text>, request: Request, id: Str) -> Response {
       return http.json(409, json.encode(refusal))
     }
 
+    prove state.is_playable(id, draft.plan, private_rows.read_as(tx.user_id))
     round = Round { ..draft, status: :open }
     state.rounds.put(id, Private(tx.user_id, round))
     http.json_of(200, reply_for(id, round))
@@ -109,6 +110,8 @@ fn open(caller: SignedIn<Text>, request: Request, id: Str) -> Response {
 data Refusal is Json { error: Text, message: Text }
 
 fn audio_refusal(plan: Plan, audio: [ClipAudio]) -> Refusal? {
+  claim (result is none) == every clip in audio { clip.is_complete() and clip.has_one_format() }
+
   if audio.find_where(clip => not clip.is_complete()) is some(at) {
     message = "a version of {plan.clips[at].name} has no audio"
     return Refusal { error: "audio_missing", message }

@@ -1,5 +1,6 @@
-// Proves that no reply to a listener depends on which versions are behind the codes, and that the
-// engineer's views of the panel don't depend on the scores. Nothing calls this code.
+// Proves that no reply to a listener depends on which versions are behind the codes, apart from the
+// samples that they're played, and that the engineer's views of the panel don't depend on the
+// scores. Nothing calls this code.
 //
 // Each function makes a reply in two worlds, and compares refusals too. The worlds differ in one
 // trial, which may be anyone's, so by repeating that they may differ in every trial.
@@ -59,6 +60,24 @@ pub fn sheet_hides_versions(
   }
 
   prove if one is :replied(a) and other is :replied(b) { identical(a.trials, b.trials) }
+  proof_only(identical(one, other))
+}
+
+// A reply is made of a Playback's shape and its samples, and only the samples may differ.
+pub fn audio_hides_versions(
+  edit state: State,
+  secret: Reshuffle,
+  user_id: Str,
+  id: Str,
+  number: Int,
+  code: Str,
+) -> ProofOnly<Bool> fails nothing {
+  claim result
+
+  state.trials.put(secret.key, Private(secret.owner, secret.one))
+  one = outcome(() => listening.audio_reply(state, user_id, id, number, code).shape)
+  state.trials.put(secret.key, Private(secret.owner, secret.other))
+  other = outcome(() => listening.audio_reply(state, user_id, id, number, code).shape)
   proof_only(identical(one, other))
 }
 

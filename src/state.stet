@@ -188,13 +188,7 @@ pub State is saved_state.Stored {
       stored = later else return true
       reader = private_rows.read_as(stored.owner)
       round = contents(stored, reader)
-      round.status != :open
-        or not after.has_audio(round_id)
-        or every clip in 0..round.plan.clips.size {
-          audio.get((round_id, clip))?.read(reader) is some(versions)
-            and versions.is_complete()
-            and versions.has_one_format()
-        }
+      round.status != :open or after.is_playable(round_id, round.plan, reader)
     })
 
     kept_opens_playable = tx.keeps_rule(
@@ -272,5 +266,14 @@ fn State.has_place_for(self, key: ClipKey, stored: Private<ClipAudio>) -> Bool {
   audio = contents(stored, reader)
   0 <= key.1 < round.plan.clips.size
     and audio.methods.size == round.plan.methods.size
-    and not audio.shapes().is_empty()
+    and not audio.is_blank()
+}
+
+// Whether the round has no audio, or all of it, in one format for each clip.
+pub fn State.is_playable(self, round_id: Str, plan: Plan, reader: Reader) -> Bool {
+  not @has_audio(round_id) or every clip in 0..plan.clips.size {
+    @audio.get((round_id, clip))?.read(reader) is some(versions)
+      and versions.is_complete()
+      and versions.has_one_format()
+  }
 }
