@@ -23,6 +23,8 @@ pub spec fn State.has_submissions(
   reader: Reader,
   submissions: [Submission],
 ) -> Bool {
+  opaque  // Looking inside this slows the proofs of the closing's other rules.
+
   seats = @seat_rows(round_id)
   submissions.size == seats.size and every at, (key, seat) in seats {
     seat.read(reader)?.name == submissions[at].name
