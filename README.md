@@ -5,8 +5,9 @@ versions of each clip from 0 to 100, among them the untouched original and a deg
 closing it sets aside those who keep missing these two controls, compares the methods within each
 remaining listener, and names any material on which the order reverses.
 
-It holds clip names and no audio. The engineer gets a cue sheet for each listener, which says what
-to play under each code, and has to keep it from the listeners.
+The engineer uploads each version once, and the service plays it under each listener's codes. They
+also get a cue sheet for each listener, which says what's behind each code, and have to keep it from
+the listeners. A round can run without audio, if the engineer plays the versions from those sheets.
 
 ## Running it
 
@@ -14,10 +15,10 @@ to play under each code, and has to keep it from the listeners.
 
 It listens on 127.0.0.1:8080 and saves its data in data/. `HOST`, `PORT` and `DATA` change those,
 and `HOSTS` lists the names that it answers to. Anyone who can reach it can sign up, and each
-account can take up to about 200 MB of its memory for good. So keep it where only people whom you
-trust can reach it.
+account can take up to about 250 MB of its memory and 4 GiB of its disk for good. So keep it where
+only people whom you trust can reach it.
 
-This runs a round with one listener:
+This runs a round with one listener, from files such as snare/original.wav and aria/wsola.wav:
 
 ```sh
 api() { curl -sw '\n' "127.0.0.1:8080$2" -H "Authorization: Bearer $1" "${@:3}"; }
@@ -27,10 +28,21 @@ eve=$(join eve) ann=$(join ann)
 id=$(api $eve /rounds --json '{"title": "Half speed", "methods": ["vocoder", "wsola"],
   "clips": [{"name": "snare", "material": "drums"}, {"name": "aria", "material": "voice"}],
   "limits": {"original_at_least": 90, "degraded_at_most": 50, "max_missed_percent": 15}}' | jq -r .id)
+for clip in snare aria; do
+  for role in original degraded; do
+    api $eve "/rounds/$id/audio?clip=$clip&role=$role" -T $clip/$role.wav
+  done
+  for method in vocoder wsola; do
+    api $eve "/rounds/$id/audio?clip=$clip&role=method&method=$method" -T $clip/$method.wav
+  done
+done
 api $eve /rounds/$id/open -X POST
 seat=$(api $eve /rounds/$id/listeners --json '{"name": "ann"}' | jq -r .id)
 api $eve /rounds/$id/listeners/$seat/cues
 
+for code in reference $(api $ann /listening/$id | jq -r '.trials[0].codes[]'); do
+  api $ann /listening/$id/trials/1/audio/$code -o $code.wav
+done
 scores=$(api $ann /listening/$id | jq '.trials[0].codes as [$a, $b, $c, $d]
   | {scores: {($a): 100, ($b): 20, ($c): 65, ($d): 80}}')
 api $ann /listening/$id/trials/1 -X PUT --json "$scores"
@@ -45,15 +57,36 @@ api $eve /rounds/$id/report
 | Any member | `POST /rounds` | Makes a draft, whose engineer they are. The limits above are the defaults |
 | Engineer | `GET /rounds`, `GET /rounds/:id` | Lists their rounds, or shows one |
 | | `PUT /rounds/:id`, `DELETE /rounds/:id` | Replaces a draft's plan, or deletes a draft |
-| | `POST /rounds/:id/open` | Fixes the plan, and its limits, for good |
+| | `PUT /rounds/:id/audio?clip=&role=&method=` | Stores or replaces one version of a draft's clip |
+| | `GET /rounds/:id/audio` | Lists every version, with its rate, channels, bits and frames, or null |
+| | `DELETE /rounds/:id/audio` | Drops all the audio of a draft or a closed round |
+| | `POST /rounds/:id/open` | Fixes the plan, its limits and its audio |
 | | `POST /rounds/:id/listeners` | Enrolls a member in an open round, and deals their trials |
 | | `GET /rounds/:id/listeners` | Says how many trials each has rated |
 | | `GET /rounds/:id/listeners/:listener/cues` | Says which version is behind each of their codes |
 | | `POST /rounds/:id/close`, `GET /rounds/:id/report` | Ends the round, and shows its report |
-| Listener | `GET /listening`, `GET /listening/:id` | Lists their rounds, or shows their trials in one |
+| Listener | `GET /listening`, `GET /listening/:id` | Lists their rounds, or shows their trials in one, and `has_audio` |
+| | `GET /listening/:id/trials/:number/audio/:code` | Plays the version behind a code, or the original for `reference` |
 | | `PUT /listening/:id/trials/:number` | Gives or replaces a trial's scores, one for each code |
 
 The two lists of rounds take `?limit=` and `?from=`, which is the `next` of the page before.
+
+## Audio
+
+An upload is a WAV file of up to 50,000,000 bytes: 16-bit, 24-bit or 32-bit floating-point, mono or
+stereo, at 8,000 to 192,000 Hz. `role` is `original`, `degraded` or `method`, and `method` goes only
+with the last. An engineer may store 4 GiB, in up to 100,000 files. When a draft's plan is replaced,
+each file follows its clip's and method's names, and is dropped if either name goes.
+
+A round with any audio opens only once it has all of it, and each clip's versions agree in rate,
+channels and bits. Their lengths may differ. A listener gets a plain 44-byte header, the samples as
+they were uploaded, and then silence up to the length of the clip's longest version. Tags are never
+stored or sent.
+
+- **The service doesn't match loudness.** A louder version tends to score better, so match them
+  before you upload.
+- **It can't stop someone who compares samples by program from finding the original,** which has
+  the same samples as the reference.
 
 ## Reading a report
 
@@ -121,16 +154,26 @@ how long one takes.
   code, and no other trial changes. Reading the scores from the request is only tested.
 - Every trial has each of the plan's versions exactly once, under different codes, and a deal has
   each clip once. The cue sheet names the version that each code's score will go to.
-- What a listener's three routes reply, refusals included, is the same whichever versions are
-  behind the codes. The engineer's list of listeners and cue sheets are the same whatever scores
-  were given, and the report can't be read before the closing. The proofs in src/secrecy.stet cover
-  the functions that make these replies. That the handlers pass them the real caller and add
-  nothing, that a listener is told nothing from the report, and that no other route tells more, is
-  only tested.
+- Only its engineer can change a round's audio, and never while it's open. A round opens with all of
+  its audio or none, in one format for each clip. These are also checked on every write.
+- An upload is saved under the clip and version that it names, and no other file changes. The files
+  that are worked out for a new plan keep their names. Saving those, and reading an upload's names
+  and samples from the request, are only tested.
+- Audio is chosen only for an open round's own listener. It's the version that their score for that
+  code goes to, or the original for `reference`, and the length that's chosen has room for all of
+  it. Writing the header, the samples and the silence is only tested.
+- What a listener's four routes reply, refusals included, is the same whichever versions are behind
+  the codes, apart from the samples. That covers the format and length of what they're played. The
+  engineer's list of listeners and cue sheets are the same whatever scores were given, and the
+  report can't be read before the closing. The proofs in src/secrecy.stet cover the functions that
+  make these replies. That the handlers pass them the real caller and add nothing, even in a header,
+  that a listener is told nothing from the report, and that no other route tells more, is only
+  tested.
 
 Checked on every write, and tested:
 - A round has at most 200 listeners. An engineer has at most 1,000 rounds, and a limit on their
   total size (see NOTES.md).
+- An engineer has at most 4 GiB of audio, and none is kept for a version that isn't in a plan.
 
 Only tested:
 - The value of t against published ones, and the ranges against a textbook and a plain model.
@@ -150,4 +193,10 @@ Only tested:
   crash doesn't leave a round half closed, and a plan that races with the opening is kept exactly
   if it was accepted.
 - The largest round, of 200 listeners, 100 clips and 10 methods, on the built server.
-- That one account can't fill a server that has 384 MB of memory.
+- That one account's plans, trials and reports can't fill a server that has 384 MB of memory. The
+  records of 100,000 audio files took 45 MB more, which was measured by hand.
+- Which WAV files are accepted, and that their tags are left out.
+- That a refused or broken-off upload changes nothing, that an accepted one survives crashes, and
+  that one which races with the opening is kept exactly if it was accepted.
+- The largest file, and a round of 1,200 files, on a built server that has 128 MB of memory.
+  slow/audio_quota.stet fills the 4 GiB there, and isn't part of the gate.
