@@ -1,10 +1,7 @@
 # Notes
 
 ## Open questions about the spec
-- **Is 100,000 files enough for one engineer?** The ticket limits only their bytes, but each file
-  also has a small record in memory, which stored audio mustn't fill. So the upload library's own
-  limit stays, and a file past it gets 507. It comes before the 4 GiB only if the files average
-  under 43 KB.
+None.
 
 ## Rules that must always hold
 1. A listener is set aside only by their ratings of the two controls, and never for a single miss.

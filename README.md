@@ -16,7 +16,8 @@ the listeners. A round can run without audio, if the engineer plays the versions
 It listens on 127.0.0.1:8080 and saves its data in data/. `HOST`, `PORT` and `DATA` change those,
 and `HOSTS` lists the names that it answers to. Anyone who can reach it can sign up, and each
 account can take up to about 250 MB of its memory and 4 GiB of its disk for good. So keep it where
-only people whom you trust can reach it.
+only people whom you trust can reach it. The audio is in data/audio/, which isn't part of the store's
+own backups, so copy it along with them.
 
 This runs a round with one listener, from files such as snare/original.wav and aria/wsola.wav:
 
@@ -75,7 +76,7 @@ The two lists of rounds take `?limit=` and `?from=`, which is the `next` of the 
 
 An upload is a WAV file of up to 50,000,000 bytes: 16-bit, 24-bit or 32-bit floating-point, mono or
 stereo, at 8,000 to 192,000 Hz. `role` is `original`, `degraded` or `method`, and `method` goes only
-with the last. An engineer may store 4 GiB, in up to 100,000 files. When a draft's plan is replaced,
+with the last. An engineer may store 4 GiB. When a draft's plan is replaced,
 each file follows its clip's and method's names, and is dropped if either name goes.
 
 A round with any audio opens only once it has all of it, and each clip's versions agree in rate,

@@ -2,7 +2,6 @@
 import error
 import json { Json }
 import unicode
-import server/attachments
 import server/http { Later, Request, Response, SignedIn }
 import server/private_rows { Private }
 import server/rules
@@ -10,6 +9,7 @@ import server/verbs { Verbs }
 import ./access
 import ./plan { Plan }
 import ./recordings { ClipAudio, Recording }
+import ./sample_files
 import ./sheet { Role }
 import ./state { database, Round, State }
 import ./trial { Version }
@@ -57,9 +57,12 @@ fn list(caller: SignedIn<Text>, request: Request, id: Str) -> FileList {
 
 fn delete(caller: SignedIn<Text>, request: Request, id: Str) -> Response {
   database.write(request, caller, (state, tx) => {
-    status = access.engineer(state, tx.user_id, id).round.status
-    if status != :closed { status.must_be(:draft) }
+    engineer = access.engineer(state, tx.user_id, id)
+    if engineer.round.status != :closed { engineer.round.status.must_be(:draft) }
+    was = engineer.audio(state)
     state.drop_audio(id)
+    sample_files.release(state, edit tx, was)
+    tx.allow_when_full()  // It's how a full disk gets room again.
     http.empty(204)
   })
 }
@@ -107,17 +110,21 @@ fn receive(
   // This only saves reading a file that would be refused. The round may change while it arrives.
   _ = database.read(request, state => place_for(access.engineer(state, caller.id, id).round, name))
 
-  var file = wav.Reader.open(() => out.next_chunk(request))
-  shape = file.shape
-  saved = attachments.create(
-    rules.caller(caller),
-    caller.id,
-    database.upload_folder(),
-    max_file_bytes,
-    () => file.next(() => out.next_chunk(request)),
-    database,
-    (state, tx, samples) => save(edit state, tx.user_id, id, name, Recording { shape, samples }),
+  var body = wav.Reader.open(() => out.next_chunk(request))
+  shape = body.shape
+  saved = sample_files.create(
+    () => body.next(() => out.next_chunk(request)),
+    file => {
+      database.change(rules.caller(caller), (state, tx) => {
+        engineer = access.engineer(state, tx.user_id, id)
+        was = engineer.clip_audio(state, place_for(engineer.round, name).0)
+        reply = save(edit state, tx.user_id, id, name, Recording { shape, file })
+        sample_files.release(state, edit tx, [was])
+        reply
+      })
+    },
   )
+
   out.send(http.json_of(200, saved))
 }
 

@@ -378,6 +378,8 @@ test "whatever fails, a version is its old file or its new one, and an accepted 
     heard = samples_heard(eve, id, "snare", "wsola")
     if heard != new_samples.bytes {
       expect reply.end is not :status(200) and heard == samples_16([10, 11, 12, 0])
+      start([])
+      expect count_files_containing(new_samples) == 0
     }
   })
 }
@@ -388,5 +390,39 @@ test "whatever fails as a plan is replaced, each name keeps its own file" {
     id = draft_with_audio(eve)
     _ = simulate(() => eve.put("/rounds/{id}", plan_with(["wsola", "vocoder"], ["aria", "snare"])))
     expect samples_heard(eve, id, "snare", "wsola") == samples_16([10, 11, 12, 0])
+  })
+}
+
+test "of several uploads of one version at once, one is kept and the others leave the disk" {
+  with_server(() => {
+    eve = sign_up("eve")
+    id = draft_with_audio(eve)
+    replies = simulate(only: [], () => tasks.map_index(3, at => {
+      upload(eve, id, "snare", "wsola", wav_file("a new take {at}"))
+    }))
+
+    expect replies.all(reply => reply.status() == 200)
+    expect becomes_true(1m, () => count_files_containing("a new take") == 1)
+    expect samples_heard(eve, id, "snare", "wsola").starts_with("a new take")
+  })
+}
+
+test "an upload to a full disk gets 507, and changes nothing" {
+  with_server(() => {
+    eve = sign_up("eve")
+    id = draft_with_audio(eve)
+    scenarios.set_disk_fault(:full)
+    expect upload(eve, id, "snare", "wsola", wav_file(new_samples)).status() == 507
+    scenarios.set_disk_fault(:ok)
+    expect samples_heard(eve, id, "snare", "wsola") == samples_16([10, 11, 12, 0])
+  })
+}
+
+test "a start removes the samples that no round has, and leaves anyone else's files alone" {
+  with_server(() => {
+    scenarios.write_file("data/audio/{"0f".repeat(16)}", "left by a crash")
+    scenarios.write_file("data/audio/mix.wav", "by hand")
+    start([])
+    expect count_files_containing("left by a crash") == 0 and count_files_containing("by hand") == 1
   })
 }

@@ -1,7 +1,6 @@
 // The listener's routes. Each handler only passes its inputs to a function that secrecy.stet
 // covers, so put any new logic there.
 import json { Json }
-import server/blobs
 import server/http { Request, Response, SignedIn }
 import server/private_rows
 import server/verbs { Verbs }
@@ -9,6 +8,7 @@ import ./access
 import ./paging { PageWanted, RoundList, RoundSummary }
 import ./plan { Score }
 import ./recordings { ClipAudio, Playback }
+import ./sample_files
 import ./sheet { BlindTrial }
 import ./state { database, State, Status, TrialKey }
 import ./trial { Trial }
@@ -77,11 +77,11 @@ pub fn audio_reply(state: State, user_id: Str, id: Str, number: Int, code: Str) 
 
 // The library's own ways to send a file would add its length and an ETag, which differ by version.
 fn send_wav(playback: Playback, edit out: http.Stream) {
-  (size, samples) = (playback.shape.file_size(), playback.samples.blob)
+  size = playback.shape.file_size()
   out.send_with(http.bytes(200, "audio/wav", []), to => {
     to.set_length(size)
     to.add(playback.shape.header())
-    blobs.read(database.upload_folder(), samples, 0, samples.size, piece => to.add(piece))
+    sample_files.read(playback.file, piece => to.add(piece))
     while to.size_so_far < size {
       to.add(List.filled(min(size - to.size_so_far, 65_536), u8(0)))
     }

@@ -3,7 +3,6 @@
 import cores
 import settings
 import system
-import server/attachments
 import server/auth
 import server/config
 import server/http
@@ -16,6 +15,7 @@ import ./audio
 import ./listening
 import ./panel
 import ./rounds
+import ./sample_files
 import ./secrecy
 import ./state { database }
 
@@ -36,6 +36,7 @@ fn add_routes(edit router: http.Router<Text>) {
   audio.add_routes(edit router)
   panel.add_routes(edit router)
   listening.add_routes(edit router)
+  sample_files.run_removals(edit router)
   router.health("/healthz", () => true)
 }
 
@@ -54,12 +55,10 @@ fn main() {
     logged_params: ["id"],  // The log shows each write's :id, so it mustn't be a secret.
   }
 
-  // `State.rules` has the limit on an engineer's audio.
-  files = attachments.Options { max_bytes_per_owner: system.no_limit }
-
   // Check the settings first, since opening the data may upgrade it, and that can't be undone.
   http_config.validate(host)
-  with saved_state.Store = database.open(saved_state.Options { files }) {
+  with saved_state.Store = database.open(),
+      settings.Given = settings.give(sample_files.open_folder()) {
     // Up to four cores serve requests. They share what's provided above, and each has its own
     // copy of anything that's created inside this call.
     cores.each(config.core_count(port), _ => {

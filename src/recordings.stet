@@ -1,11 +1,10 @@
 // The audio that an engineer has uploaded for a clip.
-import server/attachments
 import ./plan { Plan }
 import ./trial { Version }
 import ./wav { Shape }
 
-// `samples` has nothing else of the uploaded file, so that no tag can reach a listener.
-pub data Recording { shape: Shape, samples: attachments.File }
+// `file` names the file of its samples. That has nothing else, so no tag can reach a listener.
+pub data Recording { shape: Shape, file: Text }
 
 // `methods` is in the plan's order.
 pub data ClipAudio {
@@ -59,15 +58,13 @@ pub spec fn ClipAudio.only_adds(
     }
 }
 
-// Returns the shape of each version that has been uploaded.
-pub fn ClipAudio.shapes(self) -> List<Shape> {
-  var found = List<Shape>()
-  if @original is some(recording) { found.push(recording.shape) }
-  if @degraded is some(recording) { found.push(recording.shape) }
-  found + @methods.filter_map(recording => recording?.shape)
+// Returns each version that has been uploaded.
+pub fn ClipAudio.recordings(self) -> List<Recording> {
+  var found = List<Recording>()
+  if @original is some(recording) { found.push(recording) }
+  if @degraded is some(recording) { found.push(recording) }
+  found + @methods.filter_map(recording => recording)
 }
-
-pub fn ClipAudio.stored_bytes(self) -> Size { @shapes().sum(shape => shape.sample_bytes()) }
 
 pub fn ClipAudio.is_blank(self) -> Bool {
   @original is none and @degraded is none and @methods.all(method => method is none)
@@ -82,24 +79,22 @@ pub fn ClipAudio.has_one_format(self) -> Bool {
   @degraded?.shape.format == format and @methods.all(method => method?.shape.format == format)
 }
 
-// What a listener is sent: a file of this shape, which has these samples and then silence.
-pub data Playback { shape: Shape, samples: attachments.File }
+// What a listener is sent: a WAV file of this shape, with the samples in `file` and then silence.
+pub data Playback { shape: Shape, file: Text }
 
 // Whether it has this recording's samples, and room for all of them.
 pub spec fn Playback.plays(self, wanted: Recording?) -> Bool {
-  wanted is some(recording)
-    and identical(@samples, recording.samples)
-    and @shape.frames >= recording.shape.frames
+  wanted is some(recording) and @file == recording.file and @shape.frames >= recording.shape.frames
 }
 
 // The shape is the longest version's, whichever is played, so that it tells a listener nothing.
 pub fn ClipAudio.playback(self, version: Version) -> Playback {
   recording = @get(version) else panic("a round opens with all of its audio")
-  Playback { shape: @longest(), samples: recording.samples }
+  Playback { shape: @longest(), file: recording.file }
 }
 
 fn ClipAudio.longest(self) -> Shape {
-  shapes = @shapes()
+  shapes = @recordings().map(recording => recording.shape)
   shapes.max_by(shape => shape.frames) else panic("a round opens with all of its audio")
 }
 

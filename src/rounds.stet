@@ -9,6 +9,7 @@ import ./paging { PageWanted, RoundList, RoundSummary }
 import ./plan { Plan }
 import ./recordings { ClipAudio }
 import ./report { Report }
+import ./sample_files
 import ./state { database, Round, Status }
 
 pub fn add_routes(edit router: http.Router<Text>) {
@@ -68,11 +69,13 @@ fn replace_plan(caller: SignedIn<Text>, request: Request, id: Str, plan: Plan) -
     engineer = access.engineer(state, tx.user_id, id)
     engineer.round.status.must_be(:draft)
     if state.has_audio(id) {
-      moved = recordings.follow_names(engineer.audio(state), engineer.round.plan, plan)
+      was = engineer.audio(state)
       state.drop_audio(id)
-      for clip, audio in moved {
+      for clip, audio in recordings.follow_names(was, engineer.round.plan, plan) {
         if not audio.is_blank() { state.audio.put((id, clip), Private(tx.user_id, audio)) }
       }
+
+      sample_files.release(state, edit tx, was)
     }
 
     round = Round { plan }
@@ -83,8 +86,11 @@ fn replace_plan(caller: SignedIn<Text>, request: Request, id: Str, plan: Plan) -
 
 fn delete(caller: SignedIn<Text>, request: Request, id: Str) -> Response {
   database.write(request, caller, (state, tx) => {
-    access.engineer(state, tx.user_id, id).round.status.must_be(:draft)
+    engineer = access.engineer(state, tx.user_id, id)
+    engineer.round.status.must_be(:draft)
+    was = engineer.audio(state)
     state.drop_audio(id)
+    sample_files.release(state, edit tx, was)
     state.rounds.remove(id)
     http.empty(204)
   })

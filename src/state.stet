@@ -45,12 +45,13 @@ pub SeatIndexes is store.Indexes<SeatKey, Private<Seat>> {
 
 pub type ClipKey = (Text, Int)  // The round's id, and the clip's position in its plan.
 
-pub data AudioIndexes { bytes: store.Index<Text> }
+pub data AudioIndexes { bytes: store.Index<Text>, file: store.Index<Text> }
 
 pub AudioIndexes is store.Indexes<ClipKey, Private<ClipAudio>> {
   fn add_keys(edit self, _key: ClipKey, audio: Private<ClipAudio>) {
-    size = audio.read_for_index(@bytes).stored_bytes()
-    @bytes.add_amount(audio.owner, size)
+    stored = audio.read_for_index(@bytes).recordings()
+    @bytes.add_amount(audio.owner, stored.sum(recording => recording.shape.sample_bytes()))
+    for recording in stored { @file.add(recording.file) }
   }
 }
 
@@ -71,7 +72,7 @@ pub const database = saved_state.Database<State>.new()
 
 pub State is saved_state.Stored {
   keeps_members = true
-  keeps_files = true
+  keeps_jobs = true
 
   fn rules(before: State, after: State, edit tx: Tx) {
     State { rounds, seats, trials, reports, audio } = after
@@ -257,6 +258,8 @@ fn State.open_plan(self, round_id: Str, reader: Reader) -> Plan? {
 }
 
 pub fn State.has_audio(self, round_id: Str) -> Bool { @audio.count_under(round_id) > 0 }
+
+pub fn State.uses_file(self, name: Str) -> Bool { @audio.count_by(it => it.file, name) > 0 }
 
 pub fn State.drop_audio(edit self, round_id: Str) { _ = @audio.remove_range(:under(round_id)) }
 

@@ -1,6 +1,5 @@
 // These tests break each rule in `State.rules` on purpose. The routes never do, so nothing else
 // would notice if a rule were weakened or removed.
-import server/attachments
 import ./plan { Clip, Limits, Score }
 import ./recordings { Recording }
 import ./wav { Format, Frames, Rate, Shape }
@@ -251,7 +250,7 @@ test "an engineer who is over the limit can still open, close and remove, and be
 // Each frame takes two bytes.
 fn recording(frames: Frames = 1, rate: Rate = 48_000) -> Recording {
   shape = Shape { format: Format { rate, channels: 1, bits: 16 }, frames }
-  Recording { shape, samples: attachments.fake_file() }
+  Recording { shape, file: "f" }
 }
 
 fn whole_clip(frames: Frames = 1) -> ClipAudio {

@@ -112,7 +112,7 @@ fn try_most_files(eve: web.Client, ann: web.Client) {
   timed("deleting the files", () => _ =
     eve.request("/rounds/{id}/audio", web.Request { method: "DELETE" }))
 
-  // An upload waits until the files that were dropped have left the disk.
+  // This runs while the files that were dropped leave the disk.
   next = eve.post_json<Made>("/rounds", json.encode(plan)).id
   timed(
     "the next upload",

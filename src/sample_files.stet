@@ -1,0 +1,102 @@
+// Keeps each recording's samples in a file of its own, in DATA/audio. A file is on the disk before
+// any row names it, never changes, and is removed only once no saved row names it.
+import codec
+import cores
+import error
+import file_changes
+import io
+import json { Json }
+import settings
+import server/http
+import server/jobs
+import server/saved_state { Tx }
+import ./recordings { ClipAudio }
+import ./state { database, State }
+
+pub data Folder { path: Path }
+
+fn path_of(name: Str) -> Path { "{settings.Given<Folder>.get().path}/{name}" }
+
+const name_bytes = 16
+
+// Someone may have had a folder of that name before the server did.
+fn is_ours(name: Str) -> Bool { codec.from_hex(name)?.size == name_bytes }
+
+// Call this once the store is open, and before any upload. It removes what a crash left behind.
+pub fn open_folder() -> Folder {
+  path = settings.path("DATA/audio") else "data/audio"
+  io.make_folders(path)
+  state = database.state()
+  folder = Folder { path }
+  _ = file_changes.remove_temps(path)
+  folder.remove(io.list_names(path).filter(name => is_ours(name) and not state.uses_file(name)))
+  folder
+}
+
+fn Folder.remove(self, names: [Text]) {
+  for name in names { io.remove("{@path}/{name}", durable: false) }
+  io.sync(@path)
+}
+
+// Saves a new file, and passes its name to `keep`, whose change puts that in a row.
+pub fn create<T: Owned>(
+  source: fn() -> List<u8>? fails error.Error,
+  keep: fn(Str) -> T fails error.Error,
+) -> T {
+  name = codec.hex(Random.bytes(name_bytes))
+  write(name, source) catch e {
+    abandon(name)
+    fail e
+  }
+
+  keep(name) catch e {
+    // If the change may have been saved, the next start finds out.
+    if e.had_no_effect() { abandon(name) }
+    fail e
+  }
+}
+
+fn write(name: Str, source: fn() -> List<u8>? fails error.Error) {
+  (path, folder) = (path_of(name), settings.Given<Folder>.get().path)
+  io.save_with(path, durable: false, add => while source() is some(piece) { add(piece) })
+
+  // A large file takes long to sync, and the core's other requests go on meanwhile.
+  cores.without_blocking(() => {
+    io.sync(path)
+    io.sync(folder)
+  }) catch cores.Interrupted(_) {
+    fail error.unavailable("the upload was interrupted")
+  }
+}
+
+fn abandon(name: Str) {
+  as_cleanup(() => io.remove(path_of(name))) catch e {
+    Log.line("a refused upload stays on the disk until the next start: {e}")
+  }
+}
+
+pub fn read(name: Str, add: fn([u8]) fails error.Error) { io.open(path_of(name)).read_with(add) }
+
+data Dropped { names: List<Text> }
+Dropped is Json { is_saved = true }
+
+data Removals {}
+
+Removals is jobs.Queue {
+  name = "audio_removals"
+  Value = Dropped
+}
+
+// Call this after editing a round's audio, with the audio as it was. Any of its files that no row
+// names now are removed once the change has been saved.
+pub fn release(state: State, edit tx: Tx, was: [ClipAudio]) {
+  held = was.flat_map(clip => clip.recordings().map(recording => recording.file))
+  names = held.filter(name => not state.uses_file(name))
+  if not names.is_empty() { Removals {}.add(edit tx, tx.user_id, Dropped { names }) }
+}
+
+pub fn run_removals(edit router: http.Router<Text>) {
+  router.background(() => Removals {}.run_calls(database, :one_peer, job => {
+    settings.Given<Folder>.get().remove(job.value.names) catch e { fail e.error() }
+  }))
+}
