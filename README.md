@@ -195,8 +195,8 @@ Only tested:
   if it was accepted.
 - The largest round, of 200 listeners, 100 clips and 10 methods, on the built server.
 - That one account's plans, trials and reports can't fill a server that has 384 MB of memory. The
-  records of 100,000 audio files took 45 MB more, which was measured by hand.
-- Which WAV files are accepted, and that their tags are left out.
+  most audio files that it can have, about 416,000, took 180 MB with their plans when tried by hand.
+- Which WAV files are accepted, that their tags are left out, and that dropped ones leave the disk.
 - That a refused or broken-off upload changes nothing, that an accepted one survives crashes, and
   that one which races with the opening is kept exactly if it was accepted.
 - The largest file, and a round of 1,200 files, on a built server that has 128 MB of memory.
