@@ -1,7 +1,12 @@
 # Notes
 
 ## Open questions about the spec
-None.
+- **What should happen to a listener who has rated something, and should no longer be on the
+  panel?** The ticket that added removal makes no exception for them. But taking them out of the
+  report would drop their ratings, and SPEC.md and rules 1 and 6 let only the controls do that. So
+  removing them is refused. The cost is that someone who drops out partway keeps their place, and a
+  wrong member who rates one trial can hear the audio until the closing. Ending their access while
+  their ratings still count would keep the rules, but they'd stay in the report.
 
 ## Rules that must always hold
 1. A listener is set aside only by their ratings of the two controls, and never for a single miss.
@@ -21,6 +26,9 @@ None.
 9. What's played under a code is the version that its score goes to, and it can't change while the
    round is open.
 10. Only a round's own listeners can hear its audio.
+11. Once a removal has been accepted, that member can't see, hear or score anything in the round,
+    unless they're enrolled again. A download that has already begun may finish.
+12. A removal leaves every other listener's trials, codes and scores as they were.
 
 ## Other rules
 - Anyone who can reach the service may sign up and run a round. It's for a team's own network.
@@ -60,8 +68,13 @@ None.
 - Listeners get the clips in an order of their own, and may rate them in any order.
 - A listener sees the round's title and the clips' names, but not its methods, limits or report.
 - A range's ends are rounded outward to hundredths before the verdict is taken.
-- A member is enrolled without being asked. Neither a listener nor an account can be removed, since
-  that would be a second way to exclude someone's ratings.
+- A member is enrolled without being asked. The engineer can remove a listener from an open round
+  until they've rated a trial in it. After that it gets 409 `listener_has_rated`, since it would be
+  a second way to exclude someone's ratings. For the same reason, an account can't be removed.
+- A removal looks at the caller, then the round's status, then the listener's id, and then whether
+  they've rated anything.
+- A removal frees the listener's place and entries, and leaves no trace of them in the round or its
+  report. If they're enrolled again, they get a fresh deal.
 - A round that has opened can't be deleted, and closes only when its engineer closes it.
 - Someone else's round gets 404, and a request that the round's status rules out gets 409.
 - The engineer knows the codes, so can't be a listener in their own round.
