@@ -95,19 +95,39 @@ pub State is saved_state.Stored {
     )
     proved require kept_rounds_move_forward
 
-    seats_are_final = seats.all_changes(before.seats, ((round_id, listener_id), earlier, later) => {
-      earlier is none
-        and later?.owner == tx.user_id
-        and listener_id != tx.user_id
-        and before.open_plan(round_id, private_rows.read_as(tx.user_id)) is not none
+    seats_are_fair = seats.all_changes(before.seats, ((round_id, listener_id), earlier, later) => {
+      if before.open_plan(round_id, private_rows.read_as(tx.user_id)) is none { return false }
+      stored = later else return true
+      earlier is none and stored.owner == tx.user_id and listener_id != tx.user_id
     })
 
-    kept_seats_are_final =
-      tx.keeps_rule("the engineer enrolls others in an open round, for good", seats_are_final)
-    proved require kept_seats_are_final
+    kept_seats_are_fair =
+      tx.keeps_rule("the engineer enrolls others in an open round, or removes them", seats_are_fair)
+    proved require kept_seats_are_fair
+
+    leaves_whole = seats.all_changes(before.seats, ((round_id, listener_id), _, later) => {
+      later is not none or after.trials_of(round_id, listener_id).is_empty()
+    })
+      and trials.all_changes(before.trials, ((round_id, listener_id, _), _, later) => {
+        seat = (round_id, listener_id)
+        later is not none or (before.seats.has(seat) and not seats.has(seat))
+      })
+
+    kept_leaves_whole =
+      tx.keeps_rule("a listener and their trials are only removed together", leaves_whole)
+    proved require kept_leaves_whole
+
+    keeps_ratings = trials.all_changes(before.trials, (_, earlier, later) => {
+      stored = earlier else return true
+      later is not none or contents(stored, private_rows.read_as(stored.owner)).scores is none
+    })
+
+    kept_keeps_ratings =
+      tx.keeps_rule("a trial that has been rated is never removed", keeps_ratings)
+    proved require kept_keeps_ratings
 
     trials_are_fair = trials.all_changes(before.trials, ((round_id, _, _), earlier, later) => {
-      stored = later else return false
+      stored = later else return true
       reader = private_rows.read_as(stored.owner)
       plan = before.open_plan(round_id, reader) else return false
       trial = contents(stored, reader)
@@ -120,7 +140,7 @@ pub State is saved_state.Stored {
     proved require kept_trials_are_fair
 
     only_own_scores = trials.all_changes(before.trials, ((_, listener_id, _), earlier, later) => {
-      stored = later else return false
+      stored = later else return true
       is_rated = contents(stored, private_rows.read_as(stored.owner)).scores is not none
       if earlier is none { not is_rated } else { is_rated and listener_id == tx.user_id }
     })

@@ -115,12 +115,17 @@ fn with_listener(status: Status) -> State {
   state
 }
 
-test "the engineer enrolls others in an open round, for good" {
+test "the engineer enrolls others in an open round" {
   status = each(Status.all)
   expect is_allowed(with_round(status), "eve", state => state.put_seat("ann")) == (status == :open)
   expect not is_allowed(with_round(status), "eve", state => state.put_seat("eve"))
   expect not is_allowed(with_round(status), "bo", state => state.put_seat("ann", owner: "bo"))
   expect not is_allowed(with_listener(status), "eve", state => state.seats.remove(("r", "ann")))
+  expect not is_allowed(
+    with_listener(status),
+    "eve",
+    state => state.seats.put(("r", "ann"), Private("eve", Seat { name: "bo" })),
+  )
 }
 
 test "a trial is dealt from its round's plan, and stays as dealt" {
@@ -156,6 +161,42 @@ test "only its listener can score a trial, while the round is open, and nobody c
 
   before.put_trial(rated(dealt, 50))
   expect not is_allowed(before, user_id, state => state.put_trial(dealt))
+}
+
+fn State.remove_ann(edit self) {
+  @seats.remove(("r", "ann"))
+  @trials.remove(("r", "ann", 1))
+}
+
+test "only the engineer removes a listener, and only from an open round" {
+  (status, user_id) = (each(Status.all), each("ann", "bo", "eve"))
+  expect is_allowed(with_listener(status), user_id, state => state.remove_ann())
+    == (user_id == "eve" and status == :open)
+}
+
+test "a listener and their trials are only removed together" {
+  broken = "a listener and their trials are only removed together"
+  var before = with_listener(:open)
+  expect broken_rule(before, "eve", state => state.seats.remove(("r", "ann"))) == broken
+  expect broken_rule(before, "eve", state => state.trials.remove(("r", "ann", 1))) == broken
+
+  before.put_seat("bo")
+  before.trials.put(("r", "bo", 1), Private("eve", dealt_from(small_plan())))
+  expect is_allowed(before, "eve", state => state.remove_ann())
+  expect broken_rule(before, "eve", state => {
+    state.remove_ann()
+    state.trials.remove(("r", "bo", 1))
+  }) == broken
+
+  before.trials.put(("r", "ann", 2), Private("eve", dealt_from(small_plan())))
+  expect broken_rule(before, "eve", state => state.remove_ann()) == broken
+}
+
+test "a trial that has been rated is never removed" {
+  var before = with_listener(:open)
+  before.put_trial(rated(dealt_from(small_plan()), each(0, 100)))
+  expect broken_rule(before, "eve", state => state.remove_ann())
+    == "a trial that has been rated is never removed"
 }
 
 test "a report is made as its round closes, and never changes" {
@@ -243,6 +284,7 @@ test "an engineer who is over the limit can still open, close and remove, and be
   opened = Private("eve", Round { plan, status: :open })
   expect is_allowed(before, "eve", state => state.rounds.put("s", opened))
   expect is_allowed(before, "eve", state => state.rounds.remove("s"))
+  expect is_allowed(before, "eve", state => state.remove_ann())
   expect is_allowed(before, "ann", state => state.put_trial(rated(dealt, 50)))
   expect is_allowed(before, "eve", state => state.move_round(:closed, plan))
 }
