@@ -13,6 +13,7 @@ import ./trial { Trial }
 pub fn add_routes(edit router: http.Router<Text>) {
   router.write("POST /rounds/:id/listeners", enroll)
   router.read("GET /rounds/:id/listeners", list)
+  router.write("DELETE /rounds/:id/listeners/:listener", remove)
   router.read("GET /rounds/:id/listeners/:listener/cues", show_cues)
 }
 
@@ -54,6 +55,28 @@ fn add_trials(edit rows: TrialTable, owner: Str, seat: SeatKey, dealt: [Trial]) 
   }
 
   for at, new in dealt { rows.insert((seat.0, seat.1, at + 1), Private(owner, new)) }
+}
+
+fn remove(caller: SignedIn<Text>, request: Request, id: Str, listener: Str) -> Response {
+  database.write(request, caller, (state, tx) => {
+    remove_listener(edit state, tx.user_id, id, listener)
+    tx.allow_when_full()  // A full disk mustn't leave the wrong member hearing the audio.
+    http.empty(204)
+  })
+}
+
+pub fn remove_listener(edit state: State, user_id: Str, id: Str, listener_id: Str) {
+  engineer = access.engineer(state, user_id, id)
+  engineer.round.status.must_be(:open)
+  if not state.seats.has((id, listener_id)) { fail error.not_found() }
+
+  // Only the controls may keep someone's ratings out of the report.
+  if engineer.trials_rated(state, listener_id) > 0 {
+    fail error.conflict("they've rated a trial, so have to stay", code: "listener_has_rated")
+  }
+
+  state.seats.remove((id, listener_id))
+  _ = state.trials.remove_range(:under((id, listener_id)))
 }
 
 pub data PanelReply is Json { listeners: List<ListenerReply> }

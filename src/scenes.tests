@@ -34,15 +34,18 @@ pub fn new_listener(engineer: TestClient, id: Str, name: Str) -> TestClient {
   listener
 }
 
-pub fn cue_sheet(engineer: TestClient, id: Str, name: Str) -> List<CuedTrial> {
+pub fn listener_id(engineer: TestClient, id: Str, name: Str) -> Text {
   panel = engineer.get("/rounds/{id}/listeners")
   for at in 0..panel.int_at("listeners.size") {
-    if panel.text_at("listeners.{at}.name") != name { continue }
-    sheet = engineer.get("/rounds/{id}/listeners/{panel.text_at("listeners.{at}.id")}/cues")
-    return json.try_decode<List<CuedTrial>>(sheet.json_at("trials")) else panic("not a cue sheet")
+    if panel.text_at("listeners.{at}.name") == name { return panel.text_at("listeners.{at}.id") }
   }
 
   panic("{name} isn't a listener")
+}
+
+pub fn cue_sheet(engineer: TestClient, id: Str, name: Str) -> List<CuedTrial> {
+  sheet = engineer.get("/rounds/{id}/listeners/{listener_id(engineer, id, name)}/cues")
+  json.try_decode<List<CuedTrial>>(sheet.json_at("trials")) else panic("not a cue sheet")
 }
 
 pub fn version_name(cue: Cue) -> Text { cue.method else cue.role.name }

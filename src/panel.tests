@@ -1,0 +1,230 @@
+// These tests remove listeners on the real server, with a simulated network, disk and clock. The
+// numbered cases are from the ticket that added removal.
+import server/scenarios { anonymous, kill, start, TestClient }
+import ./main
+import ./scenes {
+  audio_plan, cue_sheet, draft_round, draft_with_audio, hear, listener_id, new_listener, open_round,
+  rate, sample_file, sign_up, version_name,
+}
+import ./sounds { samples_16 }
+
+with scenarios
+
+fn with_server(scene: fn()) { scenarios.run(main.main, scene) }
+
+fn open_with_audio(engineer: TestClient) -> Text {
+  engineer.post("/rounds/{draft_with_audio(engineer)}/open", "").text_at("id")
+}
+
+fn take_off(caller: TestClient, id: Str, member_id: Str) -> scenarios.Reply {
+  caller.delete("/rounds/{id}/listeners/{member_id}")
+}
+
+// Returns the status and the code of a refusal, which has to have a message too.
+fn refusal(reply: scenarios.Reply) -> (Int, Text) {
+  expect not reply.text_at("message").is_empty()
+  (reply.status(), reply.text_at("error"))
+}
+
+// Returns each listener's name, and how many trials they've rated.
+fn progress(engineer: TestClient, id: Str) -> List<(Text, Int)> {
+  listed = engineer.get("/rounds/{id}/listeners")
+  List.filled_by(listed.int_at("listeners.size"), at => {
+    (listed.text_at("listeners.{at}.name"), listed.int_at("listeners.{at}.trials_rated"))
+  })
+}
+
+// The same, from a closed round's report.
+fn reported(engineer: TestClient, id: Str) -> List<(Text, Int)> {
+  report = engineer.get("/rounds/{id}/report")
+  List.filled_by(report.int_at("listeners.size"), at => {
+    (report.text_at("listeners.{at}.name"), report.int_at("listeners.{at}.screening.trials_rated"))
+  })
+}
+
+// A listener's trials, codes and scores, and the versions behind the codes.
+fn sheets(engineer: TestClient, id: Str, listener: TestClient) -> (Text, List<CuedTrial>) {
+  (listener.get("/listening/{id}").json_at("trials"), cue_sheet(engineer, id, listener.name))
+}
+
+fn attentive_score(version: Str, vocoder: Int) -> Int {
+  match version {
+    "original" => 100
+    "degraded" => 20
+    "wsola" => 60
+    else => vocoder
+  }
+}
+
+fn rate_all(engineer: TestClient, id: Str, listener: TestClient, vocoder: Int) {
+  for trial in cue_sheet(engineer, id, listener.name) {
+    expect rate(listener, id, trial, (_, version) => attentive_score(version, vocoder)).status()
+      == 200
+  }
+}
+
+test "cases 1 and 2: a removed listener loses the round, and gets a fresh deal if they come back" {
+  with_server(() => {
+    eve = sign_up("eve")
+    id = open_with_audio(eve)
+    (ann, bob) = (new_listener(eve, id, "ann"), new_listener(eve, id, "bob"))
+    cat = new_listener(eve, id, "cat")
+    rate_all(eve, id, ann, 70)
+    expect hear(bob, id, 1, "reference").status() == 200
+    others = [sheets(eve, id, ann), sheets(eve, id, cat)]
+    (bob_id, first_deal) = (listener_id(eve, id, "bob"), cue_sheet(eve, id, "bob"))
+
+    expect take_off(eve, id, bob_id).status() == 204
+    for _ in 0..2 {
+      expect progress(eve, id) == [("ann", 2), ("cat", 0)]
+      expect [sheets(eve, id, ann), sheets(eve, id, cat)] == others
+      expect bob.get("/listening").int_at("rounds.size") == 0
+      for reply in [
+        bob.get("/listening/{id}"),
+        hear(bob, id, 1, "reference"),
+        hear(bob, id, 1, first_deal[0].cues[0].code),
+        rate(bob, id, first_deal[0], (_, _) => 50),
+        eve.get("/rounds/{id}/listeners/{bob_id}/cues"),
+        take_off(eve, id, bob_id),
+      ] {
+        expect refusal(reply) == (404, "not_found")
+      }
+
+      kill()
+      start([])
+    }
+
+    enrolled = scenes.enroll(eve, id, "bob")
+    expect enrolled.status() == 201 and enrolled.int_at("trials_rated") == 0
+    (sheet, second_deal) = (bob.get("/listening/{id}"), cue_sheet(eve, id, "bob"))
+    expect sheet.int_at("trials.size") == 2
+    expect second_deal.map(trial => trial.clip).sorted() == ["aria", "snare"]
+    for trial in first_deal {
+      for cue in trial.cues {
+        expect not sheet.contains(cue.code)
+        expect hear(bob, id, trial.number, cue.code).status() == 404
+      }
+    }
+
+    expect refusal(rate(bob, id, first_deal[0], (_, _) => 50)) == (400, "wrong_codes")
+    for trial in second_deal {
+      for cue in trial.cues {
+        expect hear(bob, id, trial.number, cue.code).bytes()[44..]
+          == samples_played(trial.clip, version_name(cue))
+      }
+    }
+  })
+}
+
+fn samples_played(clip: Str, version: Str) -> List<u8> {
+  if clip == "aria" { return copy sample_file(clip, version)[44..] }
+  match version {
+    "original" => samples_16([1, 2, 3, 0])
+    "degraded" => samples_16([4, 5, 0, 0])
+    "vocoder" => samples_16([6, 7, 8, 9])
+    else => samples_16([10, 11, 12, 0])
+  }
+}
+
+test "case 3: a removed listener isn't in the report" {
+  with_server(() => {
+    eve = sign_up("eve")
+    id = open_with_audio(eve)
+    (ann, _) = (new_listener(eve, id, "ann"), new_listener(eve, id, "bob"))
+    expect take_off(eve, id, listener_id(eve, id, "bob")).status() == 204
+    (cat, dan) = (new_listener(eve, id, "cat"), new_listener(eve, id, "dan"))
+    for (listener, vocoder) in [(ann, 70), (cat, 72), (dan, 74)] {
+      rate_all(eve, id, listener, vocoder)
+    }
+
+    expect eve.post("/rounds/{id}/close", "").status() == 200
+    expect reported(eve, id) == [("ann", 2), ("cat", 2), ("dan", 2)]
+    report = eve.get("/rounds/{id}/report")
+    expect report.json_at("comparisons.0.overall")
+      == `{"listeners":3,"mean":12.00,"range":{"low":7.03,"high":16.97},"verdict":"first_better"}`
+    expect report.text_at("best") == "vocoder"
+  })
+}
+
+test "case 4: only the engineer removes a listener, and only from an open round's own panel" {
+  with_server(() => {
+    (eve, cy) = (sign_up("eve"), sign_up("cy"))
+    (id, draft, other) = (open_with_audio(eve), draft_with_audio(eve), open_round(cy))
+    (ann, bob) = (new_listener(eve, id, "ann"), new_listener(eve, id, "bob"))
+    (bob_id, before) = (listener_id(eve, id, "bob"), sheets(eve, id, bob))
+    _ = new_listener(cy, other, "dan")
+    strangers: List<Text> = [
+      scenes.enroll(cy, other, "eve").text_at("id"),
+      listener_id(cy, other, "dan"),
+      "bob",
+      bob_id[..bob_id.size - 1],
+      "x".repeat(4_000),  // Any address over 4,096 bytes gets 414 before it reaches a route.
+    ]
+    for member_id in strangers {
+      expect refusal(take_off(eve, id, member_id)) == (404, "not_found")
+    }
+
+    expect take_off(anonymous(), id, bob_id).status() == 401
+    for caller in [ann, bob, cy] {
+      for round in [id, draft] {
+        expect refusal(take_off(caller, round, bob_id)) == (404, "not_found")
+      }
+    }
+
+    expect eve.post("/rounds/{id}/close", "").status() == 200
+    for member_id in strangers + [bob_id] {
+      expect refusal(take_off(eve, draft, member_id)) == (409, "round_is_draft")
+      expect refusal(take_off(eve, id, member_id)) == (409, "round_is_closed")
+    }
+
+    expect refusal(take_off(bob, id, bob_id)) == (404, "not_found")
+    expect reported(eve, id) == [("ann", 0), ("bob", 0)]
+    expect sheets(eve, id, bob) == before
+    expect progress(cy, other) == [("eve", 0), ("dan", 0)]
+  })
+}
+
+// Bob rates one trial or both, with scores that pass the controls or miss them.
+test "a listener who has rated anything can't be removed, and their ratings are reported" {
+  (numbers, is_attentive) = (each<List<Int>>([1], [2], [1, 2]), each(true, false))
+  with_server(() => {
+    eve = sign_up("eve")
+    id = open_round(eve, audio_plan)
+    bob = new_listener(eve, id, "bob")
+    bob_id = listener_id(eve, id, "bob")
+    for number in numbers {
+      trial = cue_sheet(eve, id, "bob")[number - 1]
+      _ = rate(bob, id, trial, (_, name) => if is_attentive {
+        attentive_score(name, 70)
+      } else {
+        0
+      })
+    }
+
+    before = sheets(eve, id, bob)
+    expect refusal(take_off(eve, id, bob_id)) == (409, "listener_has_rated")
+    expect refusal(take_off(bob, id, bob_id)) == (404, "not_found")
+    expect sheets(eve, id, bob) == before
+
+    expect eve.post("/rounds/{id}/close", "").status() == 200
+    expect refusal(take_off(eve, id, bob_id)) == (409, "round_is_closed")
+    expect reported(eve, id) == [("bob", numbers.size)]
+  })
+}
+
+test "neither refused scores nor ratings in another round keep a listener on the panel" {
+  with_server(() => {
+    eve = sign_up("eve")
+    (id, other) = (open_round(eve), open_round(eve))
+    bob = new_listener(eve, id, "bob")
+    bob_id = scenes.enroll(eve, other, "bob").text_at("id")
+    rate_all(eve, other, bob, 70)
+    expect rate(bob, id, cue_sheet(eve, other, "bob")[0], (_, _) => 50).status() == 400
+    before = sheets(eve, other, bob)
+
+    expect take_off(eve, id, bob_id).status() == 204
+    listed = bob.get("/listening")
+    expect listed.int_at("rounds.size") == 1 and listed.text_at("rounds.0.id") == other
+    expect sheets(eve, other, bob) == before
+  })
+}
