@@ -8,8 +8,8 @@ import server/two_worlds
 import ./plan { Clip, Plan }
 import ./sheet { CuedTrial }
 import ./scenes {
-  cue_sheet, draft_round, enroll, hear, new_listener, open_round, put_scores, rate, sample_plan,
-  sign_up, upload, version_name, version_names, sample_file,
+  cue_sheet, draft_round, enroll, hear, listener_id, new_listener, open_round, put_scores, rate,
+  sample_plan, sign_up, upload, version_name, version_names, sample_file,
 }
 import ./sounds { chunk, format_chunk, Header, riff, tag_chunk, wav_file }
 
@@ -422,6 +422,7 @@ test "before the closing, nobody else can tell what a listener scored" {
     for outsider in [eve, bo, anonymous()] {
       _ = outsider.put("/rounds/{id}", sample_plan)
       _ = upload(outsider, id, "aria", "wsola", sample_file("aria", "wsola"))
+      _ = outsider.delete("/rounds/{id}/listeners/{listener_id(eve, id, "ann")}")
     }
   })
 }
@@ -454,6 +455,7 @@ test "nothing that a listener is sent, even a refusal, depends on what's behind 
       () => deal_to_ann(eve, id, other_plan, [0, 0, 0]),
     )
 
+    expect ann.delete("/rounds/{id}/listeners/{listener_id(eve, id, "ann")}").status() == 404
     expect upload(ann, id, "d", "b", sample_file("aria", "wsola")).status() == 404
     sheet = ann.get("/listening/{id}")
     codes = List.filled_by(4, at => sheet.text_at("trials.0.codes.{at}"))
@@ -544,7 +546,16 @@ fn set_up_team(name: Str) -> Customer {
   expect listener.get("/listening").status() == 200
   expect engineer.post("/rounds/{ids[2]}/close", "").status() == 200
   expect engineer.get("/rounds/{ids[2]}/report").status() == 200
-  Customer { people: [engineer, listener], refused: [(listener, "/rounds/:id/*")] }
+
+  // The spare listener rates nothing, so that they can be removed.
+  spare = new_listener(engineer, ids[1], "{name}-spare")
+  expect hear(spare, ids[1], 1, "reference").status() == 200
+  seat = "/rounds/{ids[1]}/listeners/{listener_id(engineer, ids[1], spare.name)}"
+  Customer {
+    people: [engineer, listener],
+    refused: [(listener, "/rounds/:id/*")],
+    leavers: [(spare, engineer.new_request("DELETE", seat, ""))],
+  }
 }
 
 test "no route shows or changes another team's round" {

@@ -1,5 +1,6 @@
 // These tests remove listeners on the real server, with a simulated network, disk and clock. The
 // numbered cases are from the ticket that added removal.
+import tasks
 import server/scenarios { anonymous, kill, start, TestClient }
 import ./main
 import ./scenes {
@@ -226,5 +227,84 @@ test "neither refused scores nor ratings in another round keep a listener on the
     listed = bob.get("/listening")
     expect listed.int_at("rounds.size") == 1 and listed.text_at("rounds.0.id") == other
     expect sheets(eve, other, bob) == before
+  })
+}
+
+test "a listener's list of rounds goes on from a page whose rounds they've since left" {
+  with_server(() => {
+    (eve, bob) = (sign_up("eve"), sign_up("bob"))
+    ids = List.filled_by(3, _ => open_round(eve))
+    seats = ids.map(id => scenes.enroll(eve, id, "bob").text_at("id"))
+    next = bob.get("/listening?limit=1").text_at("next")
+    for at in 0..2 { expect take_off(eve, ids[at], seats[at]).status() == 204 }
+    rest = bob.get("/listening?from={next}")
+    expect rest.int_at("rounds.size") == 1 and rest.text_at("rounds.0.id") == ids[2]
+  })
+}
+
+test "a listener can be removed when the disk is full" {
+  with_server(() => {
+    (eve, bob) = (sign_up("eve"), sign_up("bob"))
+    id = open_round(eve)
+    bob_id = scenes.enroll(eve, id, "bob").text_at("id")
+    scenarios.main_host().edit_disk(disk => disk.free_bytes = 0)
+    expect eve.post("/rounds", audio_plan).status() == 507
+    expect take_off(eve, id, bob_id).status() == 204
+    expect bob.get("/listening/{id}").status() == 404
+  })
+}
+
+// With `only: []` there are no faults, and just the order of the server's tasks changes.
+test "of a listener's first scores and their removal, sent at once, just one is accepted" {
+  with_server(() => {
+    eve = sign_up("eve")
+    id = open_round(eve)
+    bob = new_listener(eve, id, "bob")
+    (bob_id, trial) = (listener_id(eve, id, "bob"), cue_sheet(eve, id, "bob")[0])
+    replies = simulate(only: [], () => tasks.map_index(2, at => {
+      if at == 0 { take_off(eve, id, bob_id) } else { rate(bob, id, trial, (_, _) => 50) }
+    }))
+
+    expect eve.post("/rounds/{id}/close", "").status() == 200
+    if replies[0].status() == 204 {
+      expect replies[1].status() == 404 and reported(eve, id).is_empty()
+    } else {
+      expect refusal(replies[0]) == (409, "listener_has_rated")
+      expect replies[1].status() == 200 and reported(eve, id) == [("bob", 1)]
+    }
+  })
+}
+
+test "a removal that races with the closing shows in the report exactly if it was accepted" {
+  with_server(() => {
+    (eve, bob) = (sign_up("eve"), sign_up("bob"))
+    id = open_round(eve)
+    bob_id = scenes.enroll(eve, id, "bob").text_at("id")
+    replies = simulate(only: [], () => tasks.map_index(2, at => {
+      if at == 0 { take_off(eve, id, bob_id) } else { eve.post("/rounds/{id}/close", "") }
+    }))
+
+    outcome = (replies[0].status(), reported(eve, id).size, bob.get("/listening/{id}").status())
+    expect outcome is (204, 0, 404) | (409, 1, 200)
+  })
+}
+
+// This runs many times, with a crash, a power loss or a failing disk at each write in turn.
+test "whatever fails, a listener is wholly there or wholly gone, and an accepted removal is kept" {
+  with_server(() => {
+    eve = sign_up("eve")
+    id = open_round(eve)
+    (ann, bob) = (new_listener(eve, id, "ann"), new_listener(eve, id, "bob"))
+    rate_all(eve, id, ann, 70)
+    (bob_id, before) = (listener_id(eve, id, "bob"), [sheets(eve, id, ann), sheets(eve, id, bob)])
+    removal = simulate(() => take_off(eve, id, bob_id))
+
+    expect sheets(eve, id, ann) == before[0]
+    if bob.get("/listening/{id}").status() == 200 {
+      expect removal.end is not :status(204) and sheets(eve, id, bob) == before[1]
+    } else {
+      expect progress(eve, id) == [("ann", 3)]
+      expect scenes.enroll(eve, id, "bob").status() == 201
+    }
   })
 }
