@@ -1,8 +1,10 @@
 // These tests remove listeners on the real server, with a simulated network, disk and clock. The
 // numbered cases are from the ticket that added removal.
+import json
 import tasks
 import server/scenarios { anonymous, kill, start, TestClient }
 import ./main
+import ./plan { Clip, Plan }
 import ./scenes {
   audio_plan, cue_sheet, draft_round, draft_with_audio, hear, listener_id, new_listener, open_round,
   rate, sample_file, sign_up, version_name,
@@ -182,6 +184,43 @@ test "case 4: only the engineer removes a listener, and only from an open round'
     expect reported(eve, id) == [("ann", 0), ("bob", 0)]
     expect sheets(eve, id, bob) == before
     expect progress(cy, other) == [("eve", 0), ("dan", 0)]
+  })
+}
+
+// Fills the round with this many listeners, and checks that a removal makes room for just one more.
+fn expect_one_place_freed(engineer: TestClient, id: Str, room: Size, message: Str) {
+  names = List.filled_by(room + 2, at => "member{at}")
+  for name in names { _ = sign_up(name) }
+  for name in names[..room] { expect scenes.enroll(engineer, id, name).status() == 201 }
+  refused = scenes.enroll(engineer, id, names[room])
+  expect refused.status() == 409 and refused.text_at("message") == message
+
+  expect take_off(engineer, id, listener_id(engineer, id, names[1])).status() == 204
+  expect scenes.enroll(engineer, id, names[room]).status() == 201
+  next = scenes.enroll(engineer, id, names[room + 1])
+  expect next.status() == 409 and next.body == refused.body
+}
+
+test "case 5: a removal frees a place among the round's 200" {
+  set_time_limit(2m)
+  with_server(() => {
+    eve = sign_up("eve")
+    expect_one_place_freed(eve, open_with_audio(eve), 200, "The round is full.")
+  })
+}
+
+test "case 6: a removal frees entries among the engineer's 250,000" {
+  set_time_limit(2m)
+  plan = json.encode(Plan {
+    title: "Stretch",
+    methods: List.filled_by(10, at => "method {at}"),
+    clips: List.filled_by(100, at => Clip { name: "clip {at}", material: "drums" }),
+  })
+
+  with_server(() => {
+    eve = sign_up("eve")
+    for _ in 0..54 { _ = draft_round(eve, plan) }
+    expect_one_place_freed(eve, open_round(eve, plan), 25, "Your rounds take up too much room.")
   })
 }
 

@@ -38,6 +38,15 @@ fn listen(url: Url, engineer: web.Client, id: Str, number: Int) {
   _ = listener.get("/listening/{id}")
 }
 
+// Someone is enrolled in the last free place, and then gives it up again.
+fn enroll_by_mistake(url: Url, engineer: web.Client, id: Str) {
+  _ = sign_up(url, "mistake")
+  seat = engineer.post_json<Made>("/rounds/{id}/listeners", `{"name": "mistake"}`)
+  timed("removing a listener", () => {
+    _ = engineer.request("/rounds/{id}/listeners/{seat.id}", web.Request { method: "DELETE" })
+  })
+}
+
 fn check_report(report: json.Node) {
   if report.at("best").text() != long_name(9) { panic("the wrong method is best") }
   if report.at("comparisons").items().count() != 45 { panic("a pair is missing") }
@@ -56,7 +65,9 @@ fn main() {
   id = engineer.post_json<Made>("/rounds", json.encode(largest_plan(max_methods))).id
   _ = engineer.post("/rounds/{id}/open", :empty)
 
-  timed("rating", () => _ = tasks.map_index(listeners, 16, at => listen(url, engineer, id, at)))
+  timed("rating", () => _ = tasks.map_index(listeners - 1, 16, at => listen(url, engineer, id, at)))
+  enroll_by_mistake(url, engineer, id)
+  listen(url, engineer, id, listeners - 1)
   timed("listing the panel", () => _ = engineer.get("/rounds/{id}/listeners"))
   timed("closing", () => _ = engineer.post("/rounds/{id}/close", :empty))
 

@@ -3,13 +3,13 @@
 //
 // Eve has two rounds with the same scores, and closed only the first. In each, nine listeners rated
 // ten clips with leads of 8 to 16, and a tenth rated one with a lead of -100. It's also from before
-// rounds had audio.
+// rounds had audio, and before a listener could be removed.
 import exec
 import io
 import json { Json }
 import settings
 import web
-import ./support/built { log_in, Made, refusal_of, start }
+import ./support/built { log_in, Made, refusal_of, sign_up, start }
 
 const old_data = embed "data_before_weights/"
 
@@ -39,6 +39,38 @@ fn check_listening(url: Url, engineer: web.Client, id: Str) {
   _ = listener.request("/listening/{id}/trials/1", web.Request { method: "PUT", body: :json(body) })
 }
 
+// This is case 7 of the ticket that added removal. Bob leaves the old round, and stays in a new
+// one.
+fn check_removal(url: Url, engineer: web.Client, id: Str) {
+  bob = sign_up(url, "bob")
+  plan = json.parse(engineer.get("/rounds/{id}").body).at("plan").json()
+  second = engineer.post_json<Made>("/rounds", plan).id
+  _ = engineer.post("/rounds/{second}/open", :empty)
+  seat = engineer.post_json<Made>("/rounds/{id}/listeners", `{"name": "bob"}`)
+  _ = engineer.post("/rounds/{second}/listeners", :json(`{"name": "bob"}`))
+  sheet = bob.get("/listening/{second}").body
+
+  removal = web.Request { method: "DELETE" }
+  if engineer.request("/rounds/{id}/listeners/{seat.id}", removal).status != 204 {
+    panic("bob wasn't removed")
+  }
+
+  if bob.get_json<Listed>("/listening").rounds.map(round => round.id) != [second] {
+    panic("bob is in the wrong rounds")
+  }
+
+  if bob.get("/listening/{second}").body != sheet { panic("bob's other trials have changed") }
+  codes = json.parse(sheet).at("trials").item(0).at("codes").decode<List<Text>>()
+  body = json.object().put("scores", Map.of(codes, code => (code, 50))).finish()
+  _ = bob.request("/listening/{second}/trials/1", web.Request { method: "PUT", body: :json(body) })
+
+  // The old listeners have all rated something, so they stay.
+  for listener in json.parse(engineer.get("/rounds/{id}/listeners").body).at("listeners").items() {
+    sent = engineer.send("/rounds/{id}/listeners/{listener.at("id").text()}", removal)
+    if refusal_of(sent) != (409, "listener_has_rated") { panic("an old listener isn't kept") }
+  }
+}
+
 fn main() {
   url = settings.url("URL") else panic("URL isn't set")
   io.make_folders("data")
@@ -47,6 +79,7 @@ fn main() {
   eve = log_in(url, "eve")
   [closed, open] = eve.get_json<Listed>("/rounds").rounds else panic("a round is missing")
   check_listening(url, eve, open.id)
+  check_removal(url, eve, open.id)
   _ = eve.post("/rounds/{open.id}/close", :empty)
 
   check_report(
