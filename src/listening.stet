@@ -1,5 +1,6 @@
 // The listener's routes. Each handler only passes its inputs to a function that secrecy.stet
 // covers, so put any new logic there.
+import error
 import json { Json }
 import server/http { Request, Response, SignedIn }
 import server/private_rows
@@ -174,4 +175,29 @@ pub fn right_version_is_played(
   }
 
   audio_reply(state, user_id, id, number, code)
+}
+
+// Someone who isn't on a round's panel, as after their removal, can't see, hear or score anything
+// in it. Nothing calls this either.
+pub fn outsider_gets_nothing(
+  edit state: State,
+  user_id: Str,
+  id: Str,
+  number: Int,
+  code: Str,
+  new: NewScores,
+  wanted: PageWanted,
+) -> Bool {
+  proved require state.seats.row((id, user_id)) is none
+  claim if succeeds { result }
+
+  is_refused(() => sheet_reply(state, user_id, id))
+    and is_refused(() => audio_reply(state, user_id, id, number, code))
+    and is_refused(() => save_scores(edit state, user_id, id, number, new))
+    and list_reply(state, user_id, wanted).rounds.all(round => round.id != id)
+}
+
+fn is_refused<T>(reply: fn() -> T fails error.Error) -> Bool {
+  _ = reply() catch _ { return true }
+  false
 }

@@ -154,6 +154,26 @@ pub fn cues_hide_scores(
   proof_only(identical(one, other))
 }
 
+pub fn removal_hides_scores(
+  edit state: State,
+  secret: Rescore,
+  user_id: Str,
+  id: Str,
+  listener_id: Str,
+) -> ProofOnly<Bool> fails nothing {
+  claim result
+
+  start = copy state
+  state.trials.put(secret.key, Private(secret.owner, secret.one))
+  spec first = state
+  one = outcome(() => panel.remove_listener(edit state, user_id, id, listener_id))
+  state = start
+  state.trials.put(secret.key, Private(secret.owner, secret.other))
+  proof as_many_are_rated(first, state, secret, id, listener_id, private_rows.read_as(user_id))
+  other = outcome(() => panel.remove_listener(edit state, user_id, id, listener_id))
+  proof_only(identical(one, other))
+}
+
 // Replacing one trial leaves each listener with the same rows, in the same order.
 proof fn rows_line_up(first: State, second: State, key: TrialKey, round_id: Str, listener_id: Str) {
   require second.trials.differs_only_at(first.trials, key)
