@@ -64,6 +64,7 @@ api $eve /rounds/$id/report
 | | `POST /rounds/:id/open` | Fixes the plan, its limits and its audio |
 | | `POST /rounds/:id/listeners` | Enrolls a member in an open round, and deals their trials |
 | | `GET /rounds/:id/listeners` | Says how many trials each has rated |
+| | `DELETE /rounds/:id/listeners/:listener` | Takes a listener who has rated nothing off an open round's panel |
 | | `GET /rounds/:id/listeners/:listener/cues` | Says which version is behind each of their codes |
 | | `POST /rounds/:id/close`, `GET /rounds/:id/report` | Ends the round, and shows its report |
 | Listener | `GET /listening`, `GET /listening/:id` | Lists their rounds, or shows their trials in one, and `has_audio` |
@@ -71,6 +72,25 @@ api $eve /rounds/$id/report
 | | `PUT /listening/:id/trials/:number` | Gives or replaces a trial's scores, one for each code |
 
 The two lists of rounds take `?limit=` and `?from=`, which is the `next` of the page before.
+
+## Removing a listener
+
+`:listener` is their `id` in the list of listeners. A removal replies 204. The member then can't
+see, hear or score anything in the round, though a download that has begun may finish. They aren't
+in its list or its report, and their place and entries are free. If they're enrolled again, they get
+a fresh deal with new codes.
+
+A refusal changes nothing, and is the first of these that applies:
+
+| When | Reply |
+|-|-|
+| The caller isn't the round's engineer | 404 |
+| The round is a draft, or has closed | 409 `round_is_draft` or `round_is_closed` |
+| The id isn't on the round's panel | 404 |
+| The listener has rated any of their trials in it | 409 `listener_has_rated` |
+
+**Remove a wrong member before they rate anything.** After that they stay, and can hear the audio
+until the round closes, because only the controls may keep someone's ratings out of the report.
 
 ## Audio
 
@@ -147,10 +167,15 @@ how long one takes.
 - A verdict names a winner exactly when the published range excludes zero. A method is `best` only
   if its range against each of the others is in its favor, and if there's such a method, one is
   named. `reverses_on` has just the materials that are described above.
-- No route changes a plan once its round has opened, reopens a round, removes a listener or a
-  trial, changes a report, or closes a round without a report that states its own limits. Only its
-  listener can score a trial, and only while the round is open. These are also checked on every
-  write.
+- No route changes a plan once its round has opened, reopens a round, removes a rated trial or its
+  listener, changes a report, or closes a round without a report that states its own limits. Only
+  its listener can score a trial, and only its engineer can enroll or remove a listener, both only
+  while the round is open. A listener and their trials are only removed together. These are also
+  checked on every write.
+- An open round's engineer can remove any of its listeners who has rated nothing. Their place and
+  trials go, and nothing else in any round changes. A refused removal changes nothing.
+- A member who isn't on a round's panel, as after a removal, doesn't have it in their list, and is
+  refused its trials, its audio and any scores. Which status each refusal has is only tested.
 - While the round is open, a score for each of a trial's codes is accepted and saved under that
   code, and no other trial changes. Reading the scores from the request is only tested.
 - Every trial has each of the plan's versions exactly once, under different codes, and a deal has
@@ -165,11 +190,11 @@ how long one takes.
   it. Writing the header, the samples and the silence is only tested.
 - What a listener's four routes reply, refusals included, is the same whichever versions are behind
   the codes, apart from the samples. That covers the format and length of what they're played. The
-  engineer's list of listeners and cue sheets are the same whatever scores were given, and the
-  report can't be read before the closing. The proofs in src/secrecy.stet cover the functions that
-  make these replies. That the handlers pass them the real caller and add nothing, even in a header,
-  that a listener is told nothing from the report, and that no other route tells more, is only
-  tested.
+  engineer's list of listeners, cue sheets and answer to a removal are the same whatever scores were
+  given, though they show who has rated. The report can't be read before the closing. The proofs in
+  src/secrecy.stet cover the functions that make these replies. That the handlers pass them the real
+  caller and add nothing, even in a header, that a listener is told nothing from the report, and
+  that no other route tells more, is only tested.
 
 Checked on every write, and tested:
 - A round has at most 200 listeners. An engineer has at most 1,000 rounds, and a limit on their
@@ -193,6 +218,10 @@ Only tested:
 - That accepted scores survive crashes, and are counted even when they race with the closing. A
   crash doesn't leave a round half closed, and a plan that races with the opening is kept exactly
   if it was accepted.
+- That a removal frees its place and entries, works on a full disk and in an old round, and survives
+  crashes. If it races with the listener's first scores, just one of the two is accepted, and if it
+  races with the closing, the report agrees with its answer. Someone who's enrolled again has new
+  codes.
 - The largest round, of 200 listeners, 100 clips and 10 methods, on the built server.
 - That one account's plans, trials and reports can't fill a server that has 384 MB of memory. The
   most audio files that it can have, about 416,000, took 180 MB with their plans when tried by hand.
