@@ -153,17 +153,18 @@ music, even of the same material.
 ## What's proved, and what's tested
 
 Proved, taking the store library on trust. The proofs say nothing of a request that panics, or of
-how long one takes.
+how long one takes. They cover the rules on saved data, and the functions that the routes call. That
+each route passes those the real caller and what the request says, and adds nothing to the reply,
+even in a header, is only tested. Nothing is proved about the files in data/audio/.
 - Whichever route saves a report, it's made from its round's stored plan and limits, and from every
   trial that its listeners rated. Each score goes back to the version behind its code.
 - A listener is set aside exactly when their control scores fail those limits.
-- Every pair of methods is compared, overall and on each of the plan's materials, which is listed
-  once. Each mean and range is worked out from all the other listeners' ratings of those clips,
-  whatever they thought of the methods, and each trial counts the same in a mean. The standard
-  error, the effective size and the degrees of freedom follow the formulas in NOTES.md. The risk is
-  shared between the pairs for an overall range, and between the pairs on every material for a
-  material's. The value of t for that share, how many listeners a tie needs, and how near the
-  floating-point answer is to the exact one, are only tested.
+- Every pair of methods is compared, overall and once on each of the plan's materials. Each mean and
+  range uses all of the kept listeners' ratings of those clips, whatever they thought of the
+  methods, and each trial counts the same in a mean.
+- A range's standard error, effective size and degrees of freedom follow the formulas in NOTES.md.
+  Dividing the 5% risk between the ranges, the value of t, how many listeners a tie needs, and how
+  near the floating-point answer is to the exact one, are only tested.
 - A verdict names a winner exactly when the published range excludes zero. A method is `best` only
   if its range against each of the others is in its favor, and if there's such a method, one is
   named. `reverses_on` has just the materials that are described above.
@@ -177,24 +178,24 @@ how long one takes.
 - A member who isn't on a round's panel, as after a removal, doesn't have it in their list, and is
   refused its trials, its audio and any scores. Which status each refusal has is only tested.
 - While the round is open, a score for each of a trial's codes is accepted and saved under that
-  code, and no other trial changes. Reading the scores from the request is only tested.
+  code, and no other trial changes.
 - Every trial has each of the plan's versions exactly once, under different codes, and a deal has
   each clip once. The cue sheet names the version that each code's score will go to.
-- Only its engineer can change a round's audio, and never while it's open. A round opens with all of
-  its audio or none, in one format for each clip. These are also checked on every write.
-- An upload is saved under the clip and version that it names, and no other file changes. The files
-  that are worked out for a new plan keep their names. Saving those, and reading an upload's names
-  and samples from the request, are only tested.
-- Audio is chosen only for an open round's own listener. It's the version that their score for that
-  code goes to, or the original for `reference`, and the length that's chosen has room for all of
-  it. Writing the header, the samples and the silence is only tested.
+- Only its engineer can change which audio a round has, and never while it's open. A round with
+  audio opens only if it passes the check for missing versions and mixed formats. These are also
+  checked on every write. That the check finds every such problem is only tested.
+- An upload is recorded under the clip and version that it names, and no other version changes. When
+  a plan is replaced, each file is matched to the same names in the new one. Saving those matches is
+  only tested.
+- Audio is chosen only for an open round's own listener. For `reference` it's the original, and for
+  a code the service looks up the version that the code's score goes to. That the lookup finds that
+  version's own file, and that all of it is sent, with its header and silence, is only tested.
 - What a listener's four routes reply, refusals included, is the same whichever versions are behind
-  the codes, apart from the samples. That covers the format and length of what they're played. The
-  engineer's list of listeners, cue sheets and answer to a removal are the same whatever scores were
-  given, though they show who has rated. The report can't be read before the closing. The proofs in
-  src/secrecy.stet cover the functions that make these replies. That the handlers pass them the real
-  caller and add nothing, even in a header, that a listener is told nothing from the report, and
-  that no other route tells more, is only tested.
+  the codes, apart from the samples. That covers the format and length of what they're played. That
+  they're told nothing from the report, or by any other route, is only tested.
+- The engineer's list of listeners, cue sheets and answer to a removal are the same whatever scores
+  were given, though they show who has rated. The report can't be read before the closing. That no
+  other route tells the engineer more is only tested.
 
 Checked on every write, and tested:
 - A round has at most 200 listeners. An engineer has at most 1,000 rounds, and a limit on their
@@ -205,7 +206,9 @@ Only tested:
 - The value of t against published ones, and the ranges against a textbook and a plain model.
 - In simulated rounds of equally good methods, about 5% at most have an overall winner, even if the
   scores are all in tens or listeners stop early. That rises to about 8% in small, uneven panels.
-  The same goes for a winner on any material.
+  The same goes for a winner on any material. The simulated listeners' tastes follow a bell curve.
+  If tastes split into two camps, a panel of under five names a false winner far more often: 23% of
+  the time with three listeners, in the simulation that REVIEWS.md describes.
 - That a report from before listeners were weighed by their trials keeps its figures, and that a
   round that was open then gets the new ones.
 - The counts of trials and misses that the report gives for each listener.
