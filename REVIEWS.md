@@ -62,3 +62,53 @@ All on the built server. Nothing went wrong but what's listed below.
 - **The samples can give a version away.** The original's download is the reference's, byte for
   byte, so a checksum passes that control without listening. README.md says so. The silence at the
   end also shows each version's own length, which may mark out a method from trial to trial.
+
+## 2027-01-09, of commit 6736f92
+
+The code hasn't changed since the review above, so its bugs and questions still stand.
+
+### What was tried
+All on the built server, but for the last line. Nothing went wrong but what's listed below.
+- Upgrading data from three older builds (77d806a, ef1351a and 8861d2d), stopped or killed, with a
+  draft, an open round and a closed one. Then going back to each build, and forward again.
+- Disk errors in an upload's sync, rename and saving, and partway through a download. SIGTERM during
+  uploads, closing and deleting the audio during a download, and odd spellings of `DATA`.
+- One account with 1,000 rounds of 100 clips, with reports in which every material reverses, with
+  1,300 stalled downloads, with unfinished uploads, and with thousands of idempotency keys.
+- Repeated and reused idempotency keys around enrolling, removing and scoring. Audio by HEAD, by
+  range, with compression offered, and after logging out. Control characters and URL punctuation in
+  an upload's names. README.md's example, run as it's printed.
+- Rule 8 in a separate model of the formula, on 348 kinds of uneven panel or coarse scoring with
+  bell-curve tastes. The worst had a false winner 7.5% of the time, which the rule allows.
+
+### Bug
+
+**One account can take gigabytes of memory, or stop other teams from closing their rounds.**
+- Input: start with `STET_MEMORY=384M`. Eve opens a round. Mal makes a draft of the largest plan (10
+  methods, 100 clips, and names of 80 characters, 78 of them emoji). He sends that same plan to
+  `PUT /rounds/:id` 5,000 times, each with a new `Idempotency-Key` header, which takes under half a
+  minute. He then makes, opens and closes rounds of that plan until he's refused.
+- Right answer: only mal is refused, and eve can still enroll and close. That's what happens without
+  the 5,000 requests. README.md says that an account can take about 250 MB, and that its plans,
+  trials and reports can't fill a server of 384 MB.
+- What it did: mal got 507 on his 52nd round, within all of his limits. Eve then got 507 `memory`
+  for enrolling, for closing and for making a round, and signing up got 503. It was the same after a
+  restart. Scores and logins still worked. With no `STET_MEMORY`, 20,000 of those requests and just
+  the one draft took the server from 22 MB to 1.7 GB, which also outlasted a restart.
+
+### For the owner to decide
+- **Rule 8's 5% fails for large panels too, if a few listeners strongly dislike a method.** Say that
+  nine listeners in ten prefer vocoder by 5 points, and the tenth hears a flaw in it and prefers
+  wsola by 45, give or take up to 5 on each trial. Neither is better on average. With four clips,
+  all rated, a `best` was named in 43% of 600 rounds with eight listeners, 27% with twelve and 12%
+  with twenty. The program follows your formula. README.md warns only of panels of under five, and a
+  least panel size of five or eight wouldn't settle the last review's question.
+- **Unfinished uploads don't count toward the 4 GiB.** One account sent all but the end of 120 files
+  of 49 MB, and held 5.5 GiB of the disk by sending a byte on each every 30 seconds. None had been
+  cut off after 150 seconds. The room came back when it hung up.
+- **`DELETE /rounds/:id/audio?clip=snare&role=original` drops all of the round's audio,** with 204.
+  README.md says that the route drops everything, but that's the very address that one file is
+  uploaded to, so an engineer could well send it to take back that file.
+- **A start deletes anyone's file in data/audio/ whose name is 32 hex digits,** such as one that's
+  named by its MD5, and logs nothing. This matters only if the folder is shared or was there before.
+  Consider it along with bug 1 of the last review.
