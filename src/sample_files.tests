@@ -1,0 +1,139 @@
+// These tests tamper with the real server's data, on a simulated network, disk and clock. The
+// numbered cases are from the ticket about losing audio.
+import server/scenarios {
+  becomes_true, checkpoint, kill, main_host, remove_file, start, TestClient, wait, write_file,
+}
+import ./main
+import ./scenes {
+  audio_plan, cue_sheet, draft_round, enroll, hear, sign_up, upload, version_name, version_names,
+}
+import ./sounds { wav_file }
+
+with scenarios
+
+fn with_server(scene: fn()) { scenarios.run(main.main, scene) }
+
+type Files = Map<Text, List<u8>>
+
+fn files_under(prefix: Str) -> Files {
+  main_host().edit_disk(disk => {
+    var found = Files()
+    for path, contents in disk.files {
+      if path.starts_with(prefix) { found[path] = contents }
+    }
+
+    found
+  })
+}
+
+fn audio_files() -> Files { files_under("data/audio/") }
+
+// Stops the server, and returns its store's files.
+fn stop() -> Files {
+  scenarios.send_sigterm()
+  expect becomes_true(1m, () => not scenarios.program_is_running())
+  files_under("data/state.")
+}
+
+// Starts the server on this store in place of its own, with the audio as it is.
+fn start_on(store: Files) {
+  if scenarios.program_is_running() { kill() }
+  for path, _ in files_under("data/state.") { remove_file(path) }
+  for path, contents in store { write_file(path, contents) }
+  start([])
+}
+
+// 8,000 frames, which no other version has.
+fn samples_of(id: Str, clip: Str, version: Str) -> List<u8> {
+  copy "{id} {clip} {version}".pad_end(16_000, '~').bytes
+}
+
+fn draft_for_cases(engineer: TestClient) -> Text {
+  id = draft_round(engineer, audio_plan)
+  for clip in ["snare", "aria"] {
+    for version in version_names {
+      file = wav_file(samples_of(id, clip, version))
+      expect upload(engineer, id, clip, version, file).status() == 200
+    }
+  }
+
+  id
+}
+
+fn open_for_ann(engineer: TestClient, id: Str) -> Text {
+  expect engineer.post("/rounds/{id}/open", "").status() == 200
+  expect enroll(engineer, id, "ann").status() == 201
+  id
+}
+
+// Returns what Ann gets for the clip's reference and for each of its codes, with their versions.
+fn replies_for(
+  engineer: TestClient,
+  ann: TestClient,
+  id: Str,
+  clip: Str,
+) -> List<(Text, scenarios.Reply)> {
+  trials = cue_sheet(engineer, id, "ann")
+  trial = trials.first_where(dealt => dealt.clip == clip) else panic("no such clip")
+  var replies = trial.cues.map(cue => (version_name(cue), hear(ann, id, trial.number, cue.code)))
+  replies.push(("original", hear(ann, id, trial.number, "reference")))
+  replies
+}
+
+fn expect_to_play(engineer: TestClient, ann: TestClient, id: Str, clip: Str) {
+  for (version, reply) in replies_for(engineer, ann, id, clip) {
+    expect reply.status() == 200 and reply.bytes().size == 16_044
+    expect reply.bytes() == wav_file(samples_of(id, clip, version))
+  }
+}
+
+test "case 1: starts without the store keep the audio, and say how many files they kept" {
+  with_server(() => {
+    (eve, ann) = (sign_up("eve"), sign_up("ann"))
+    id = open_for_ann(eve, draft_for_cases(eve))
+    (audio, store) = (audio_files(), stop())
+    var other = Files()
+    for _ in 0..2 {
+      since = checkpoint()
+      start_on(other)
+      other = stop()
+      expect audio_files().size == 8 and audio_files() == audio
+      expect since.was_logged("kept 8 files")
+      for path, _ in audio { expect since.was_logged(path) }
+    }
+
+    since = checkpoint()
+    start_on(store)
+    expect not since.was_logged("data/audio")
+    for clip in ["snare", "aria"] { expect_to_play(eve, ann, id, clip) }
+  })
+}
+
+test "case 2: a start on an older store keeps the newer audio, and someone else's file" {
+  own = "data/audio/d41d8cd98f00b204e9800998ecf8427e"
+  with_server(() => {
+    (eve, ann) = (sign_up("eve"), sign_up("ann"))
+    first = open_for_ann(eve, draft_for_cases(eve))
+    older = stop()
+    write_file(own, "by hand")
+    lasting = audio_files()
+    start([])
+    second = open_for_ann(eve, draft_for_cases(eve))
+    newer = stop()
+
+    since = checkpoint()
+    start_on(older)
+    _ = stop()
+    start_on(newer)
+    for id in [first, second] {
+      for clip in ["snare", "aria"] { expect_to_play(eve, ann, id, clip) }
+    }
+
+    expect audio_files().size == 17 and scenarios.read_file(own) == "by hand"
+    expect since.was_logged("kept 9 files") and since.was_logged("kept 1 file ")
+
+    expect eve.post("/rounds/{second}/close", "").status() == 200
+    expect eve.delete("/rounds/{second}/audio").status() == 204
+    expect becomes_true(1m, () => audio_files() == lasting)
+  })
+}
