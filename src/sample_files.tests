@@ -137,3 +137,55 @@ test "case 2: a start on an older store keeps the newer audio, and someone else'
     expect becomes_true(1m, () => audio_files() == lasting)
   })
 }
+
+type Choice = Int where 0 <= it < 4
+
+// `restart` chooses among no store and those that earlier restarts left.
+type Step = upload(Choice) | drop_audio | add_own_file(Choice) | restart(Choice)
+type Steps = List<Step> where it.size <= 12
+
+// The last two are named as Stet's library names any program's unfinished files.
+const own_names: List<Text> = [
+  "mix.wav",
+  "d41d8cd98f00b204e9800998ecf8427e",
+  ".mix.wav.0123456789abcdef.saving~",
+  ".partial-tree-of-site",
+]
+
+test "whichever stores the server is started on, a file stays until its engineer drops it" (
+  steps: Steps,
+) {
+  set_time_limit(2m)
+  with_server(() => {
+    var eve = sign_up("eve"), id = draft_round(eve, audio_plan)
+    var stores = List.filled(1, Files()), kept = Map<(Text, Text), List<u8>>()
+    for at, step in steps {
+      contents = copy "file {at}".pad_end(8).bytes
+      match step {
+        :upload(version) => {
+          expect upload(eve, id, "aria", version_names[version], wav_file(contents)).status() == 200
+          kept[(id, version_names[version])] = contents
+        }
+        :drop_audio => {
+          expect eve.delete("/rounds/{id}/audio").status() == 204
+          kept.retain((key, _) => key.0 != id)
+        }
+        :add_own_file(name) => {
+          write_file("data/audio/{own_names[name]}", contents)
+          kept[("by hand", own_names[name])] = contents
+        }
+        :restart(back) => {
+          stores.push(stop())
+          start_on(stores[(stores.size - 1 - back).floor_mod(stores.size)])
+          eve = sign_up("eve{at}")
+          id = draft_round(eve, audio_plan)
+        }
+      }
+    }
+
+    start([])
+    wait(1m)
+    on_disk = audio_files().values()
+    for _, contents in kept { expect on_disk.has(contents) }
+  })
+}
