@@ -29,6 +29,8 @@
 11. Once a removal has been accepted, that member can't see, hear or score anything in the round,
     unless they're enrolled again. A download that has already begun may finish.
 12. A removal leaves every other listener's trials, codes and scores as they were.
+13. Accepted audio stays until its engineer drops it, whatever store the server is started on. A
+    start never deletes a file that the service didn't make.
 
 ## Other rules
 - Anyone who can reach the service may sign up and run a round. It's for a team's own network.

@@ -16,8 +16,7 @@ the listeners. A round can run without audio, if the engineer plays the versions
 It listens on 127.0.0.1:8080 and saves its data in data/. `HOST`, `PORT` and `DATA` change those,
 and `HOSTS` lists the names that it answers to. Anyone who can reach it can sign up, and each
 account can take up to about 250 MB of its memory and 4 GiB of its disk for good. So keep it where
-only people whom you trust can reach it. The audio is in data/audio/, which isn't part of the store's
-own backups, so copy it along with them.
+only people whom you trust can reach it.
 
 This runs a round with one listener, from files such as snare/original.wav and aria/wsola.wav:
 
@@ -108,6 +107,34 @@ stored or sent.
   before you upload.
 - **It can't stop someone who compares samples by program from finding the original,** which has
   the same samples as the reference.
+
+## Restoring, and reclaiming room
+
+The store is data/state.\*, and the audio is in data/audio/. The store's own backups leave the audio
+out, so copy that folder just after each one.
+
+To restore, stop the server, and replace all of data/state.\* with the backup's. Copy the backup's
+audio into data/audio/, leaving what's there, and start the server. A start on the wrong store, or
+on none, does the audio no harm, so you can stop and put the right one back. But whatever an engineer
+drops or replaces meanwhile is gone. With `DATA_THERE=1`, the server refuses to start without a
+store.
+
+A start removes only the unfinished files of uploads that a crash cut off. It keeps any file named
+by 32 hex digits that the store doesn't name, and logs each of those, and then how many there are.
+They may be a crash's leftovers, another store's audio, or your own. To reclaim their room, start the
+server on the store that you mean to keep, with its log in a new file:
+
+```sh
+tmp/main 2> start.log
+```
+
+Then list them, take out any that are yours or that another store still needs, and remove the rest.
+The server can keep running.
+
+```sh
+sed -n 's|.*audio: not in the store: ||p' start.log > unused.log
+(cd data/audio && xargs rm -f) < unused.log
+```
 
 ## Reading a report
 
@@ -231,5 +258,6 @@ Only tested:
 - Which WAV files are accepted, that their tags are left out, and that dropped ones leave the disk.
 - That a refused or broken-off upload changes nothing, that an accepted one survives crashes, and
   that one which races with the opening is kept exactly if it was accepted.
+- That a start on an older store, or on none, keeps all of the audio and anyone else's files.
 - The largest file, and a round of 1,200 files, on a built server that has 128 MB of memory.
   slow/audio_quota.stet fills the 4 GiB there, and isn't part of the gate.

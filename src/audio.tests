@@ -9,7 +9,7 @@ import server/scenarios {
 import ./main
 import ./plan { Clip }
 import ./scenes {
-  audio_path, cue_sheet, hear, new_listener, version_name, audio_plan, draft_round,
+  audio_files, audio_path, cue_sheet, hear, new_listener, version_name, audio_plan, draft_round,
   draft_with_audio, sample_file, sign_up, upload, version_names,
 }
 import ./sounds { bad_files, chunk, format_chunk, Header, riff, samples_16, tag_chunk, wav_file }
@@ -378,8 +378,12 @@ test "whatever fails, a version is its old file or its new one, and an accepted 
     heard = samples_heard(eve, id, "snare", "wsola")
     if heard != new_samples.bytes {
       expect reply.end is not :status(200) and heard == samples_16([10, 11, 12, 0])
+
+      // A crash may have left the whole file, which a start can't tell from another store's.
+      since = scenarios.checkpoint()
       start([])
-      expect count_files_containing(new_samples) == 0
+      left = if since.was_logged("kept 1 file ") { 1 } else { 0 }
+      expect count_files_containing(new_samples) == left and audio_files().size == 8 + left
     }
   })
 }
@@ -418,11 +422,16 @@ test "an upload to a full disk gets 507, and changes nothing" {
   })
 }
 
-test "a start removes the samples that no round has, and leaves anyone else's files alone" {
+test "a start removes an upload that a crash cut off, and leaves anyone else's files alone" {
   with_server(() => {
-    scenarios.write_file("data/audio/{"0f".repeat(16)}", "left by a crash")
+    eve = sign_up("eve")
+    id = draft_with_audio(eve)
     scenarios.write_file("data/audio/mix.wav", "by hand")
+    before = audio_files()
+    start_upload(eve, id)
+    kill()
+    expect audio_files().size == before.size + 1
     start([])
-    expect count_files_containing("left by a crash") == 0 and count_files_containing("by hand") == 1
+    expect audio_files() == before
   })
 }

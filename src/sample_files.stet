@@ -1,9 +1,10 @@
 // Keeps each recording's samples in a file of its own, in DATA/audio. A file is on the disk before
-// any row names it, never changes, and is removed only once no saved row names it.
+// any row names it, never changes, and is removed only if its upload was refused or its engineer
+// dropped it.
 import codec
 import cores
 import error
-import file_changes
+import file_trees
 import io
 import json { Json }
 import settings
@@ -19,17 +20,30 @@ fn path_of(name: Str) -> Path { "{settings.Given<Folder>.get().path}/{name}" }
 
 const name_bytes = 16
 
-// Someone may have had a folder of that name before the server did.
-fn is_ours(name: Str) -> Bool { codec.from_hex(name)?.size == name_bytes }
+fn is_sample_name(name: Str) -> Bool { codec.from_hex(name)?.size == name_bytes }
 
-// Call this once the store is open, and before any upload. It removes what a crash left behind.
+// Until a file has all been written, the library calls it .NAME.SOMETHING.
+fn is_unfinished_upload(name: Str) -> Bool {
+  file_trees.is_unfinished(name) and name.split('.').get(1) is some(own) and is_sample_name(own)
+}
+
+// Call this once the store is open, and before any upload. A whole file that no row names may be a
+// crash's leftover, but it may as well be another store's or someone's own, so it's only logged.
 pub fn open_folder() -> Folder {
   path = settings.path("DATA/audio") else "data/audio"
   io.make_folders(path)
-  state = database.state()
+  names = io.list_names(path)
   folder = Folder { path }
-  _ = file_changes.remove_temps(path)
-  folder.remove(io.list_names(path).filter(name => is_ours(name) and not state.uses_file(name)))
+  folder.remove(names.filter(name => is_unfinished_upload(name)))
+
+  state = database.state()
+  unknown = names.filter(name => is_sample_name(name) and not state.uses_file(name))
+  for name in unknown { Log.line("audio: not in the store: {name}") }
+  if not unknown.is_empty() {
+    files = if unknown.size == 1 { "file" } else { "files" }
+    Log.line("audio: kept {unknown.size} {files} in {path} that the store doesn't name")
+  }
+
   folder
 }
 
@@ -50,7 +64,7 @@ pub fn create<T: Owned>(
   }
 
   keep(name) catch e {
-    // If the change may have been saved, the next start finds out.
+    // If the change may have been saved, a row may name the file.
     if e.had_no_effect() { abandon(name) }
     fail e
   }
@@ -71,7 +85,7 @@ fn write(name: Str, source: fn() -> List<u8>? fails error.Error) {
 
 fn abandon(name: Str) {
   as_cleanup(() => io.remove(path_of(name))) catch e {
-    Log.line("a refused upload stays on the disk until the next start: {e}")
+    Log.line("a refused upload stays on the disk: {e}")
   }
 }
 

@@ -5,28 +5,14 @@ import server/scenarios {
 }
 import ./main
 import ./scenes {
-  audio_plan, cue_sheet, draft_round, enroll, hear, sign_up, upload, version_name, version_names,
+  audio_files, audio_plan, cue_sheet, Files, files_under, draft_round, enroll, hear, sign_up,
+  upload, version_name, version_names,
 }
 import ./sounds { wav_file }
 
 with scenarios
 
 fn with_server(scene: fn()) { scenarios.run(main.main, scene) }
-
-type Files = Map<Text, List<u8>>
-
-fn files_under(prefix: Str) -> Files {
-  main_host().edit_disk(disk => {
-    var found = Files()
-    for path, contents in disk.files {
-      if path.starts_with(prefix) { found[path] = contents }
-    }
-
-    found
-  })
-}
-
-fn audio_files() -> Files { files_under("data/audio/") }
 
 // Stops the server, and returns its store's files.
 fn stop() -> Files {
@@ -99,12 +85,12 @@ test "case 1: starts without the store keep the audio, and say how many files th
       other = stop()
       expect audio_files().size == 8 and audio_files() == audio
       expect since.was_logged("kept 8 files")
-      for path, _ in audio { expect since.was_logged(path) }
+      for path, _ in audio { expect since.was_logged(path.trim_prefix("data/audio/")) }
     }
 
     since = checkpoint()
     start_on(store)
-    expect not since.was_logged("data/audio")
+    expect not since.was_logged("audio: ")
     for clip in ["snare", "aria"] { expect_to_play(eve, ann, id, clip) }
   })
 }

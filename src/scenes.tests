@@ -111,3 +111,19 @@ pub fn draft_with_audio(engineer: TestClient) -> Text {
 pub fn hear(listener: TestClient, id: Str, number: Int, code: Str) -> Reply {
   listener.get("/listening/{id}/trials/{number}/audio/{code}")
 }
+
+// Each file's contents, by its path.
+pub type Files = Map<Text, List<u8>>
+
+pub fn files_under(prefix: Str) -> Files {
+  scenarios.main_host().edit_disk(disk => {
+    var found = Files()
+    for path, contents in disk.files {
+      if path.starts_with(prefix) { found[path] = contents }
+    }
+
+    found
+  })
+}
+
+pub fn audio_files() -> Files { files_under("data/audio/") }
