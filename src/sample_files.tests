@@ -124,6 +124,67 @@ test "case 2: a start on an older store keeps the newer audio, and someone else'
   })
 }
 
+fn path_with(samples: [u8]) -> Text {
+  found = audio_files().entry_list().first_where(file => file.value == samples)
+  found?.key else panic("no file has those samples")
+}
+
+// The clip's reference and codes all have to get the same 503.
+fn expect_refusal(engineer: TestClient, ann: TestClient, id: Str, clip: Str) {
+  replies = replies_for(engineer, ann, id, clip)
+  first = replies[0].1
+  for (_, reply) in replies {
+    expect reply.status() == 503
+    expect reply.body == first.body and reply.header_text == first.header_text
+  }
+}
+
+test "case 3: none of a clip plays while one of its files is missing or has the wrong length" {
+  damage: List<(Text, Size?)> = [
+    ("wsola", 4_000),
+    ("wsola", 15_998),
+    ("wsola", 0),
+    ("wsola", 16_002),
+    ("original", none),
+  ]
+  (version, size) = each(damage)
+  with_server(() => {
+    (eve, ann) = (sign_up("eve"), sign_up("ann"))
+    id = open_for_ann(eve, draft_for_cases(eve))
+    whole = samples_of(id, "snare", version)
+    (path, since) = (path_with(whole), checkpoint())
+    match size {
+      some(bytes) => write_file(path, (whole + [1, 2]).first_items(bytes))
+      none => remove_file(path)
+    }
+
+    expect_refusal(eve, ann, id, "snare")
+    expect since.was_logged(path)
+    expect_to_play(eve, ann, id, "aria")
+    for trial in cue_sheet(eve, id, "ann") {
+      expect scenes.rate(ann, id, trial, (_, _) => 50).status() == 200
+    }
+
+    write_file(path, whole)
+    expect_to_play(eve, ann, id, "snare")
+  })
+}
+
+test "case 3: a version that was uploaded short isn't damaged" {
+  with_server(() => {
+    (eve, ann) = (sign_up("eve"), sign_up("ann"))
+    id = draft_for_cases(eve)
+    short = copy samples_of(id, "snare", "wsola")[..4_000]
+    expect upload(eve, id, "snare", "wsola", wav_file(short)).status() == 200
+    for (version, reply) in replies_for(eve, ann, open_for_ann(eve, id), "snare") {
+      expect reply.status() == 200 and reply.bytes().size == 16_044
+      if version == "wsola" {
+        expect reply.bytes() == wav_file(short + List.filled(12_000, u8(0)))
+      }
+    }
+  })
+}
+
 type Choice = Int where 0 <= it < 4
 
 // `restart` chooses among no store and those that earlier restarts left.
