@@ -1,5 +1,7 @@
 // These tests tamper with the real server's data, on a simulated network, disk and clock. The
 // numbered cases are from the ticket about losing audio.
+import sim
+import tasks
 import server/scenarios {
   becomes_true, checkpoint, kill, main_host, remove_file, start, TestClient, wait, write_file,
 }
@@ -234,5 +236,89 @@ test "whichever stores the server is started on, a file stays until its engineer
     wait(1m)
     on_disk = audio_files().values()
     for _, contents in kept { expect on_disk.has(contents) }
+  })
+}
+
+// Some of these are sent all at once, and some in several pieces.
+const sample_sizes: List<Size> = [2, 16_000, 16_002, 140_000]
+
+type Harm = resized(Choice) | one_byte_short | emptied | removed | unreadable
+type Versions = List<(Choice, Harm?)> where it.size == 4
+
+test "whatever happens to a clip's files, it all plays whole or is all refused alike" (
+  versions: Versions,
+) {
+  set_time_limit(2m)
+  uploads = List.filled_by(4, at => List.filled(sample_sizes[versions[at].0], u8(at + 1)))
+  longest = uploads.map(samples => samples.size).max() else panic("there are four")
+  with_server(() => {
+    (eve, ann) = (sign_up("eve"), sign_up("ann"))
+    id = draft_round(eve, one_clip_plan)
+    for at, samples in uploads {
+      _ = upload(eve, id, "aria", version_names[at], wav_file(samples))
+    }
+
+    _ = open_for_ann(eve, id)
+
+    var damaged = List<Text>()
+    for at, (size, harm) in versions {
+      if harm is none or harm == some(:resized(size)) { continue }
+      damaged.push(path_with(uploads[at]))
+      do_harm(damaged[damaged.size - 1], uploads[at], harm else continue)
+    }
+
+    since = checkpoint()
+    if damaged.is_empty() {
+      for (version, reply) in replies_for(eve, ann, id, "aria") {
+        var samples = copy uploads[version_names.find(version) else panic("no such version")]
+        samples.grow_to(longest, 0)
+        expect reply.bytes() == wav_file(samples)
+      }
+    } else {
+      expect_refusal(eve, ann, id, "aria")
+      for path in damaged { expect since.was_logged(path) }
+    }
+  })
+}
+
+const one_clip_plan =
+  `{"title": "a", "methods": ["vocoder", "wsola"], "clips": [{"name": "aria", "material": "b"}]}`
+
+fn do_harm(path: Str, whole: [u8], harm: Harm) {
+  match harm {
+    :resized(size) => write_file(path, List.filled(sample_sizes[size], whole[0]))
+    :one_byte_short => write_file(path, whole[1..])
+    :emptied => write_file(path, "")
+    :removed => remove_file(path)
+    :unreadable => main_host().edit_disk(disk => disk.denied.push(path))
+  }
+}
+
+// With `only: []` there are no faults, and just the order of the tasks changes.
+test "a download that races with its file being cut is whole, if it completes" {
+  samples = List.filled(400_000, u8(1))
+  with_server(() => {
+    (eve, ann) = (sign_up("eve"), sign_up("ann"))
+    id = draft_round(eve, one_clip_plan)
+    for version in version_names {
+      _ = upload(
+        eve,
+        id,
+        "aria",
+        version,
+        wav_file(if version == "original" { samples } else { [0, 0] }),
+      )
+    }
+
+    (path, _) = (path_with(samples), open_for_ann(eve, id))
+    replies = simulate(only: [], () => tasks.map_index(2, at => {
+      if at == 0 { return some(hear(ann, id, 1, "reference")) }
+      wait(Duration.from_ms(Sim.below(4)))
+      main_host().edit_disk(disk => disk.files[path].truncate(300_000))
+      none
+    }))
+
+    reply = replies[0] else panic("the first task is the download")
+    if reply.end is not :truncated | :status(503) { expect reply.bytes() == wav_file(samples) }
   })
 }
