@@ -31,6 +31,7 @@
 12. A removal leaves every other listener's trials, codes and scores as they were.
 13. Accepted audio stays until its engineer drops it, whatever store the server is started on. A
     start never deletes a file that the service didn't make.
+14. A download that completes has the whole of its version.
 
 ## Other rules
 - Anyone who can reach the service may sign up and run a round. It's for a team's own network.
@@ -94,4 +95,5 @@
 - Every version of a clip is sent with the same header, and padded with silence to the same length.
   It's always sent whole, even if a range is asked for.
 - A listener who asks for audio gets `round_is_closed` or `no_audio` before their trial and code are
-  looked at. `has_audio` stays true after the closing, until the audio is deleted.
+  looked at, and a damaged clip's 503 only after that. `has_audio` stays true after the closing,
+  until the audio is deleted.

@@ -103,6 +103,12 @@ channels and bits. Their lengths may differ. A listener gets a plain 44-byte hea
 they were uploaded, and then silence up to the length of the clip's longest version. Tags are never
 stored or sent.
 
+While any of a clip's files is missing, can't be opened or has the wrong length, its reference and
+all of its codes get the same 503, and the log names the file. Its trials can still be scored. Once
+you've copied the file back, the clip plays again, with no restart.
+
+- **Damage that keeps a file's length isn't found,** and is played as it is. If the disk fails, or a
+  file is cut, partway through a download, just that download fails.
 - **The service doesn't match loudness.** A louder version tends to score better, so match them
   before you upload.
 - **It can't stop someone who compares samples by program from finding the original,** which has
@@ -218,8 +224,9 @@ even in a header, is only tested. Nothing is proved about the files in data/audi
   a code the service looks up the version that the code's score goes to. That the lookup finds that
   version's own file, and that all of it is sent, with its header and silence, is only tested.
 - What a listener's four routes reply, refusals included, is the same whichever versions are behind
-  the codes, apart from the samples. That covers the format and length of what they're played. That
-  they're told nothing from the report, or by any other route, is only tested.
+  the codes, apart from the samples. That covers the format and length of what they're played, and
+  which files are checked for damage first. That a damaged clip's codes are then all refused alike,
+  and that they're told nothing from the report, or by any other route, is only tested.
 - The engineer's list of listeners, cue sheets and answer to a removal are the same whatever scores
   were given, though they show who has rated. The report can't be read before the closing. That no
   other route tells the engineer more is only tested.

@@ -78,11 +78,12 @@ pub fn audio_reply(state: State, user_id: Str, id: Str, number: Int, code: Str) 
 
 // The library's own ways to send a file would add its length and an ETag, which differ by version.
 fn send_wav(playback: Playback, edit out: http.Stream) {
+  sample_files.require_whole(playback.clip)
   size = playback.shape.file_size()
   out.send_with(http.bytes(200, "audio/wav", []), to => {
     to.set_length(size)
     to.add(playback.shape.header())
-    sample_files.read(playback.file, piece => to.add(piece))
+    sample_files.read(playback.played, piece => to.add(piece))
     while to.size_so_far < size {
       to.add(List.filled(min(size - to.size_so_far, 65_536), u8(0)))
     }

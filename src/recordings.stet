@@ -79,18 +79,19 @@ pub fn ClipAudio.has_one_format(self) -> Bool {
   @degraded?.shape.format == format and @methods.all(method => method?.shape.format == format)
 }
 
-// What a listener is sent: a WAV file of this shape, with the samples in `file` and then silence.
-pub data Playback { shape: Shape, file: Text }
+// What a listener is sent: a WAV file of this shape, with the samples of `played` and then silence.
+// `clip` has all of the clip's versions, whose files have to be whole for any of them to be sent.
+pub data Playback { shape: Shape, played: Recording, clip: List<Recording> }
 
 // Whether it has this recording's samples, and room for all of them.
 pub spec fn Playback.plays(self, wanted: Recording?) -> Bool {
-  wanted is some(recording) and @file == recording.file and @shape.frames >= recording.shape.frames
+  identical(wanted, some(@played)) and @shape.frames >= @played.shape.frames
 }
 
 // The shape is the longest version's, whichever is played, so that it tells a listener nothing.
 pub fn ClipAudio.playback(self, version: Version) -> Playback {
-  recording = @get(version) else panic("a round opens with all of its audio")
-  Playback { shape: @longest(), file: recording.file }
+  played = @get(version) else panic("a round opens with all of its audio")
+  Playback { shape: @longest(), played, clip: @recordings() }
 }
 
 fn ClipAudio.longest(self) -> Shape {

@@ -11,7 +11,7 @@ import settings
 import server/http
 import server/jobs
 import server/saved_state { Tx }
-import ./recordings { ClipAudio }
+import ./recordings { ClipAudio, Recording }
 import ./state { database, State }
 
 pub data Folder { path: Path }
@@ -89,7 +89,42 @@ fn abandon(name: Str) {
   }
 }
 
-pub fn read(name: Str, add: fn([u8]) fails error.Error) { io.open(path_of(name)).read_with(add) }
+// It doesn't say which file, since that could show a listener which version is behind a code.
+fn damaged() -> error.Error { error.unavailable("a clip's audio is damaged") }
+
+// Fails with 503 unless each file can be opened and has its length, and logs all that don't.
+pub fn require_whole(recordings: [Recording]) {
+  if recordings.count(recording => not is_whole(recording)) > 0 { fail damaged() }
+}
+
+fn is_whole(recording: Recording) -> Bool {
+  found = io.open(path_of(recording.file)).stat() catch e {
+    Log.line("audio: {e}")
+    return false
+  }
+
+  has_length(recording, if found.kind is :file { found.size } else { 0 })
+}
+
+fn has_length(recording: Recording, found: Int) -> Bool {
+  size = recording.shape.sample_bytes()
+  if found != size {
+    Log.line("audio: {path_of(recording.file)} has {found} bytes, not {size}")
+  }
+
+  found == size
+}
+
+// Succeeds only once all of the samples have been added, even if the file is cut meanwhile.
+pub fn read(recording: Recording, add: fn([u8]) fails error.Error) {
+  var added = 0
+  io.open(path_of(recording.file)).read_with(max_bytes: recording.shape.sample_bytes(), piece => {
+    add(piece)
+    added += piece.size
+  })
+
+  if not has_length(recording, added) { fail damaged() }
+}
 
 data Dropped { names: List<Text> }
 Dropped is Json { is_saved = true }

@@ -131,13 +131,18 @@ fn path_with(samples: [u8]) -> Text {
   found?.key else panic("no file has those samples")
 }
 
+// Any 5xx also has the number of its request, which this leaves out.
+fn headers_of(reply: scenarios.Reply) -> Text {
+  reply.header_text.replace(reply.header("x-request-id"), "")
+}
+
 // The clip's reference and codes all have to get the same 503.
 fn expect_refusal(engineer: TestClient, ann: TestClient, id: Str, clip: Str) {
   replies = replies_for(engineer, ann, id, clip)
   first = replies[0].1
   for (_, reply) in replies {
     expect reply.status() == 503
-    expect reply.body == first.body and reply.header_text == first.header_text
+    expect reply.body == first.body and headers_of(reply) == headers_of(first)
   }
 }
 

@@ -11,9 +11,11 @@ import ./listening { NewScores }
 import ./paging { PageWanted }
 import ./panel
 import ./plan { Plan }
+import ./recordings { Playback, Recording }
 import ./sheet { CuedTrial }
 import ./state { State, TrialKey }
 import ./trial { Trial }
+import ./wav { Shape }
 
 type Outcome<T> = replied(T) | refused(error.Error)
 
@@ -63,7 +65,12 @@ pub fn sheet_hides_versions(
   proof_only(identical(one, other))
 }
 
-// A reply is made of a Playback's shape and its samples, and only the samples may differ.
+// A Playback's shape makes the reply's header, and its clip's files decide whether it's refused.
+// Only the samples may differ.
+fn apart_from_samples(playback: Playback) -> (Shape, List<Recording>) {
+  (playback.shape, playback.clip)
+}
+
 pub fn audio_hides_versions(
   edit state: State,
   secret: Reshuffle,
@@ -75,9 +82,9 @@ pub fn audio_hides_versions(
   claim result
 
   state.trials.put(secret.key, Private(secret.owner, secret.one))
-  one = outcome(() => listening.audio_reply(state, user_id, id, number, code).shape)
+  one = outcome(() => apart_from_samples(listening.audio_reply(state, user_id, id, number, code)))
   state.trials.put(secret.key, Private(secret.owner, secret.other))
-  other = outcome(() => listening.audio_reply(state, user_id, id, number, code).shape)
+  other = outcome(() => apart_from_samples(listening.audio_reply(state, user_id, id, number, code)))
   proof_only(identical(one, other))
 }
 
