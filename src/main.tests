@@ -97,6 +97,67 @@ test "only another member can be enrolled, once, and only in an open round" {
   })
 }
 
+// This is case 4 of the ticket about losing audio.
+test "a member whose name is an email address is a listener like any other" {
+  with_server(() => {
+    (eve, early) = (sign_up("eve@example.com"), sign_up("ann@example.com"))
+    start([])
+    listeners = [early, sign_up("dj@home"), sign_up("ann")]
+    id = eve.post("/rounds/{scenes.draft_with_audio(eve)}/open", "").text_at("id")
+    for listener in listeners {
+      enrolled = enroll(eve, id, listener.name)
+      expect enrolled.status() == 201 and enrolled.text_at("name") == listener.name
+      for trial in cue_sheet(eve, id, listener.name) {
+        for cue in trial.cues {
+          expect hear(listener, id, trial.number, cue.code).status() == 200
+        }
+
+        expect rate(listener, id, trial, (_, _) => 50).status() == 200
+      }
+    }
+
+    refusals: List<(Text, Int, Text)> = [
+      ("ANN@example.com", 409, "already_enrolled"),
+      ("nobody@example.com", 400, "unknown_member"),
+      ("eve@example.com", 409, "own_round"),
+    ]
+    for (name, status, code) in refusals {
+      refusal = enroll(eve, id, name)
+      expect refusal.status() == status and refusal.text_at("error") == code
+    }
+
+    expect eve.post("/rounds/{id}/close", "").status() == 200
+    report = eve.get("/rounds/{id}/report")
+    expect report.int_at("listeners.size") == 3
+    for at, listener in listeners {
+      expect report.text_at("listeners.{at}.name") == listener.name
+      expect report.int_at("listeners.{at}.screening.trials_rated") == 2
+    }
+  })
+}
+
+fn login_of(name: Str) -> Text {
+  json.object().put("name", name).put("password", "a long password").finish()
+}
+
+test "whatever spelling of a name logs a member in also enrolls them" {
+  (name, spelling) = each(
+    ("a@b", "A@B"),
+    ("@cat", "@cat"),
+    ("x@y@z", "x@y@z"),
+    ("ann+1@müller.de", "Ann+1@MÜLLER.de"),
+    ("zo\u{eb}@home", "zoe\u{308}@home"),
+    ("dj@home", " dj@home "),
+    ("ann lee", "Ann Lee "),
+  )
+  with_server(() => {
+    eve = sign_up("eve")
+    member = anonymous().post("/join", login_of(name)).text_at("id")
+    expect anonymous().post("/login", login_of(spelling)).text_at("id") == member
+    expect enroll(eve, open_round(eve), spelling).text_at("id") == member
+  })
+}
+
 test "a listener sees the same codes each time, and nothing of the methods or the limits" {
   with_server(() => {
     eve = sign_up("eve")
