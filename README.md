@@ -72,6 +72,9 @@ api $eve /rounds/$id/report
 
 The two lists of rounds take `?limit=` and `?from=`, which is the `next` of the page before.
 
+A member is enrolled by the name that they log in with. That may be an email address, but **nobody
+checks whose address it is,** so ask them whether the account is theirs before you enroll it.
+
 ## Removing a listener
 
 `:listener` is their `id` in the list of listeners. A removal replies 204. The member then can't

@@ -17,7 +17,7 @@ pub fn add_routes(edit router: http.Router<Text>) {
   router.read("GET /rounds/:id/listeners/:listener/cues", show_cues)
 }
 
-// The name that the listener signed up with.
+// The name that the listener logs in with. An email address is just a name, and is never confirmed.
 data NewListener is Json { name: Text }
 pub data ListenerReply is Json { id: Text, name: Text, trials_rated: Int }
 
@@ -25,7 +25,7 @@ fn enroll(caller: SignedIn<Text>, request: Request, id: Str, new: NewListener) -
   database.write(request, caller, (state, tx) => {
     round = access.engineer(state, tx.user_id, id).round
     round.status.must_be(:open)
-    member = tx.members.by_name(new.name)
+    member = tx.members.any_by_name(new.name)
       else fail error.bad_request("nobody has signed up with that name", code: "unknown_member")
     if member.id == tx.user_id {
       fail error.conflict("the engineer knows the codes, so can't listen", code: "own_round")
