@@ -13,6 +13,7 @@ import ./scenes {
   draft_with_audio, sample_file, sign_up, upload, version_names,
 }
 import ./sounds { bad_files, chunk, format_chunk, Header, riff, samples_16, tag_chunk, wav_file }
+import ./state { Status }
 
 with scenarios
 
@@ -192,6 +193,33 @@ test "whatever is dropped or replaced leaves the disk, and other rounds keep the
 
     expect becomes_true(1m, () => count_files_containing("old sample") == 0)
     expect frames(eve, other) == [3, 2, 4, 3, 2, 2, 2, 2]
+  })
+}
+
+// This is case 7 of the ticket about losing audio.
+test "deleting the audio at one upload's address is refused, after the usual refusals" {
+  (status, query) = (each(Status.all), each("clip=snare&role=original", "Clip=snare"))
+  with_server(() => {
+    (eve, bob) = (sign_up("eve"), sign_up("bob"))
+    id = draft_with_audio(eve)
+    if status != :draft { expect eve.post("/rounds/{id}/open", "").status() == 200 }
+    if status == :closed { expect eve.post("/rounds/{id}/close", "").status() == 200 }
+
+    expect bob.delete("/rounds/{id}/audio?{query}").status() == 404
+    refusal = eve.delete("/rounds/{id}/audio?{query}")
+    expect frames(eve, id) == [3, 2, 4, 3, 2, 2, 2, 2]
+    if status == :open {
+      expect refusal.status() == 409 and refusal.text_at("error") == "round_is_open"
+      return
+    }
+
+    expect refusal.status() == 400 and refusal.text_at("error") == "unexpected_query"
+    for words in ["drops all the audio", "uploading again replaces one file"] {
+      expect refusal.text_at("message").contains(words)
+    }
+
+    expect eve.delete("/rounds/{id}/audio").status() == 204
+    expect frames(eve, id) == [0; 8] and becomes_true(1m, () => audio_files().is_empty())
   })
 }
 
