@@ -223,6 +223,26 @@ test "deleting the audio at one upload's address is refused, after the usual ref
   })
 }
 
+test "whatever its query's parameters are, a request to delete the audio drops none of it" (
+  first: (Text, Text?),
+  rest: List<(Text, Text?)>,
+) {
+  set_time_limit(2m)
+  parameters = ([first] + rest).first_items(4).map(((name, value)) => {
+    sent = name.first_bytes(40).percent_encode()
+    if value is none and not sent.is_empty() { return sent }
+    "{sent}={(value else "").first_bytes(40).percent_encode()}"
+  })
+
+  with_server(() => {
+    eve = sign_up("eve")
+    id = draft_round(eve, audio_plan)
+    _ = upload(eve, id, "snare", "original", sample_file("snare", "original"))
+    refusal = eve.delete("/rounds/{id}/audio?{parameters.join("&")}")
+    expect frames(eve, id)[0] == 3 and refusal.text_at("error") == "unexpected_query"
+  })
+}
+
 fn expect_no_opening(engineer: TestClient, id: Str, code: Str, clip: Str) {
   refusal = engineer.post("/rounds/{id}/open", "")
   expect refusal.status() == 409 and refusal.text_at("error") == code
