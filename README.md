@@ -101,6 +101,9 @@ stereo, at 8,000 to 192,000 Hz. `role` is `original`, `degraded` or `method`, an
 with the last. An engineer may store 4 GiB. When a draft's plan is replaced,
 each file follows its clip's and method's names, and is dropped if either name goes.
 
+No route deletes just one file, but uploading it again replaces it. `DELETE /rounds/:id/audio` drops
+them all, so with any query parameter it gets 400 `unexpected_query`, unless a 404 or a 409 applies.
+
 A round with any audio opens only once it has all of it, and each clip's versions agree in rate,
 channels and bits. Their lengths may differ. A listener gets a plain 44-byte header, the samples as
 they were uploaded, and then silence up to the length of the clip's longest version. Tags are never

@@ -55,10 +55,20 @@ fn list(caller: SignedIn<Text>, request: Request, id: Str) -> FileList {
   })
 }
 
+fn unexpected_query() -> error.Error {
+  error.bad_request(
+    "this route takes no query, and drops all the audio; uploading again replaces one file",
+    code: "unexpected_query",
+  )
+}
+
 fn delete(caller: SignedIn<Text>, request: Request, id: Str) -> Response {
+  // With a query, this is the address of one upload, so the caller can't mean to drop them all.
+  has_query = request.target().cut('?').1 is some(query) and not query.is_empty()
   database.write(request, caller, (state, tx) => {
     engineer = access.engineer(state, tx.user_id, id)
     if engineer.round.status != :closed { engineer.round.status.must_be(:draft) }
+    if has_query { fail unexpected_query() }
     was = engineer.audio(state)
     state.drop_audio(id)
     sample_files.release(state, edit tx, was)

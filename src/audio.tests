@@ -218,7 +218,7 @@ test "deleting the audio at one upload's address is refused, after the usual ref
       expect refusal.text_at("message").contains(words)
     }
 
-    expect eve.delete("/rounds/{id}/audio").status() == 204
+    expect eve.delete("/rounds/{id}/audio{each("", "?")}").status() == 204
     expect frames(eve, id) == [0; 8] and becomes_true(1m, () => audio_files().is_empty())
   })
 }
