@@ -32,6 +32,8 @@
 13. Accepted audio stays until its engineer drops it, whatever store the server is started on. A
     start never deletes a file that the service didn't make.
 14. A download that completes has the whole of its version.
+15. Whatever idempotency keys one account sends, it takes about 250 MB of memory at most, and another
+    team can still finish its round.
 
 ## Other rules
 - Anyone who can reach the service may sign up and run a round. It's for a team's own network.

@@ -75,6 +75,15 @@ The two lists of rounds take `?limit=` and `?from=`, which is the `next` of the 
 A member is enrolled by the name that they log in with. That may be an email address, but **nobody
 checks whose address it is,** so ask them whether the account is theirs before you enroll it.
 
+## Retrying a write
+
+A write that's sent again within a day, with the same `Idempotency-Key` header, gets its first reply
+and isn't done again. Uploads, signing up and logging in ignore the header.
+
+**An account can use 10,000 keys in any 24 hours.** After that, a write with a new key gets 429
+`too_many`, though retries and writes without a key still work. A refused write uses no key. The
+largest round takes its engineer 203, and each listener 100.
+
 ## Removing a listener
 
 `:listener` is their `id` in the list of listeners. A removal replies 204. The member then can't
@@ -266,8 +275,10 @@ Only tested:
   races with the closing, the report agrees with its answer. Someone who's enrolled again has new
   codes.
 - The largest round, of 200 listeners, 100 clips and 10 methods, on the built server.
-- That one account's plans, trials and reports can't fill a server that has 384 MB of memory. The
-  most audio files that it can have, about 416,000, took 180 MB with their plans when tried by hand.
+- That one account's plans, trials, reports and idempotency keys can't fill a server that has 384 MB
+  of memory. Tried by hand, the most audio files that it can have, about 416,000, took 245 MB with
+  their plans, their reports and 10,000 keys.
+- That a repeat under an idempotency key gets its first reply, even after a restart.
 - Which WAV files are accepted, that their tags are left out, and that dropped ones leave the disk.
 - That a refused or broken-off upload changes nothing, that an accepted one survives crashes, and
   that one which races with the opening is kept exactly if it was accepted.

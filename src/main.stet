@@ -53,11 +53,14 @@ fn main() {
   http_config = http.Config {
     max_body: 262_144,      // The largest plan fits, even with every character escaped.
     logged_params: ["id"],  // The log shows each write's :id, so it mustn't be a secret.
+    max_kept_response: state.max_kept_reply_bytes,
   }
+
+  store_options = saved_state.Options { max_idempotency_keys_per_caller: state.max_keys }
 
   // Check the settings first, since opening the data may upgrade it, and that can't be undone.
   http_config.validate(host)
-  with saved_state.Store = database.open(),
+  with saved_state.Store = database.open(store_options),
       settings.Given = settings.give(sample_files.open_folder()) {
     // Up to four cores serve requests. They share what's provided above, and each has its own
     // copy of anything that's created inside this call.

@@ -6,6 +6,11 @@ const max_entries = 250_000
 
 const max_audio_bytes = 4 << 30
 
+// The store keeps each idempotency key for a day, with its reply, so these two bound what an
+// account's keys take. The largest reply that has to be kept is a trial's, at about 750 bytes.
+pub const max_keys = 10_000
+pub const max_kept_reply_bytes = 1_000
+
 // Each clip takes a trial for each listener, and a line of the report for each pair of methods. The
 // report counts from the start, so that closing never needs more room.
 fn State.entries_in(self, round_id: Str) -> Int {

@@ -31,6 +31,24 @@ fn reply_for(id: Str, round: Round) -> RoundReply {
   RoundReply { id, status: round.status, plan: round.plan }
 }
 
+// A change's reply is stored for a day under any idempotency key, and a plan is too large for that.
+// So a change replies with just this, and `in_full` makes the real reply, for a repeat too.
+data Receipt is Json { id: Text }
+
+// `round` returns the round as the change left it, and isn't called for a refusal.
+fn in_full(reply: Response, round: fn() -> Round fails error.Error) -> Response {
+  if reply.status >= 400 { return reply }
+  body = reply.bytes() else panic("a receipt has no secret")
+  receipt = json.decode<Receipt>(body) catch _ { panic("a change replies with a receipt") }
+  full = http.json_of(reply.status, reply_for(receipt.id, round()))
+  if reply.is_repeat { full.as_repeat() } else { full }
+}
+
+// A round that has opened is never removed, and its plan never changes.
+fn fixed_plan(user_id: Str, id: Str) -> Plan {
+  access.engineer(database.state(), user_id, id).round.plan
+}
+
 fn refuse_repeated_names(plan: Plan) {
   if plan.field_with_repeat() is some(field) {
     fail error.with_field(error.bad_request("a name is used twice", code: "repeated_name"), field)
@@ -39,12 +57,13 @@ fn refuse_repeated_names(plan: Plan) {
 
 fn create(caller: SignedIn<Text>, request: Request, plan: Plan) -> Response {
   refuse_repeated_names(plan)
-  database.write(request, caller, (state, tx) => {
+  reply = database.write(request, caller, (state, tx) => {
     id = tx.new_id()
-    round = Round { plan }
-    state.rounds.insert(id, Private(tx.user_id, round))
-    Created(reply_for(id, round)).respond()
+    state.rounds.insert(id, Private(tx.user_id, Round { plan }))
+    Created(Receipt { id }).respond()
   })
+
+  in_full(reply, () => Round { plan })
 }
 
 fn list(caller: SignedIn<Text>, request: Request, wanted: PageWanted) -> RoundList {
@@ -65,7 +84,7 @@ fn show(caller: SignedIn<Text>, request: Request, id: Str) -> RoundReply {
 
 fn replace_plan(caller: SignedIn<Text>, request: Request, id: Str, plan: Plan) -> Response {
   refuse_repeated_names(plan)
-  database.write(request, caller, (state, tx) => {
+  reply = database.write(request, caller, (state, tx) => {
     engineer = access.engineer(state, tx.user_id, id)
     engineer.round.status.must_be(:draft)
     if state.has_audio(id) {
@@ -78,10 +97,11 @@ fn replace_plan(caller: SignedIn<Text>, request: Request, id: Str, plan: Plan) -
       sample_files.release(state, edit tx, was)
     }
 
-    round = Round { plan }
-    state.rounds.put(id, Private(tx.user_id, round))
-    http.json_of(200, reply_for(id, round))
+    state.rounds.put(id, Private(tx.user_id, Round { plan }))
+    http.json_of(200, Receipt { id })
   })
+
+  in_full(reply, () => Round { plan })
 }
 
 fn delete(caller: SignedIn<Text>, request: Request, id: Str) -> Response {
@@ -97,7 +117,7 @@ fn delete(caller: SignedIn<Text>, request: Request, id: Str) -> Response {
 }
 
 fn open(caller: SignedIn<Text>, request: Request, id: Str) -> Response {
-  database.write(request, caller, (state, tx) => {
+  reply = database.write(request, caller, (state, tx) => {
     engineer = access.engineer(state, tx.user_id, id)
     draft = engineer.round
     draft.status.must_be(:draft)
@@ -106,10 +126,11 @@ fn open(caller: SignedIn<Text>, request: Request, id: Str) -> Response {
     }
 
     prove state.is_playable(id, draft.plan, private_rows.read_as(tx.user_id))
-    round = Round { ..draft, status: :open }
-    state.rounds.put(id, Private(tx.user_id, round))
-    http.json_of(200, reply_for(id, round))
+    state.rounds.put(id, Private(tx.user_id, Round { ..draft, status: :open }))
+    http.json_of(200, Receipt { id })
   })
+
+  in_full(reply, () => Round { plan: fixed_plan(caller.id, id), status: :open })
 }
 
 // It has the form of any other refusal, but isn't an Error, whose message can't hold a clip's name.
@@ -131,7 +152,7 @@ fn audio_refusal(plan: Plan, audio: [ClipAudio]) -> Refusal? {
 // The report is made in the same change that closes the round, so it has every score that was
 // accepted.
 fn close(caller: SignedIn<Text>, request: Request, id: Str) -> Response {
-  database.write(request, caller, (state, tx) => {
+  reply = database.write(request, caller, (state, tx) => {
     running = access.engineer(state, tx.user_id, id).round
     running.status.must_be(:open)
     round = Round { ..running, status: :closed }
@@ -139,8 +160,10 @@ fn close(caller: SignedIn<Text>, request: Request, id: Str) -> Response {
 
     submissions = access.engineer(state, tx.user_id, id).submissions(state)
     state.reports.insert(id, Private(tx.user_id, report.analyze(round.plan, submissions)))
-    http.json_of(200, reply_for(id, round))
+    http.json_of(200, Receipt { id })
   })
+
+  in_full(reply, () => Round { plan: fixed_plan(caller.id, id), status: :closed })
 }
 
 fn show_report(caller: SignedIn<Text>, request: Request, id: Str) -> Report {

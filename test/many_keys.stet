@@ -58,13 +58,21 @@ fn enroll(engineer: web.Client, id: Str, name: Str) {
   )
 }
 
+// Mal has to be stopped at just the limit that README.md gives, and can still retry a write.
 fn churn_drafts(mal: web.Client, plan: Str) {
-  id = id_in(must_write(mal, "POST", "/rounds", plan))
-  _ = tasks.map_index(5_000, 4, _ => _ = try_write(mal, "PUT", "/rounds/{id}", plan))
-  _ = tasks.map_index(5_000, 4, _ => {
-    made = try_write(mal, "POST", "/rounds", plan) else return
-    _ = try_write(mal, "DELETE", "/rounds/{id_in(made)}")
+  id = id_in(write(mal, "POST", "/rounds", "first", plan))
+  replaced = tasks.map_index(5_000, 4, _ => {
+    if try_write(mal, "PUT", "/rounds/{id}", plan) is none { 0 } else { 1 }
   })
+
+  made_and_deleted = tasks.map_index(5_000, 4, _ => {
+    made = try_write(mal, "POST", "/rounds", plan) else return 0
+    if try_write(mal, "DELETE", "/rounds/{id_in(made)}") is none { 1 } else { 2 }
+  })
+
+  accepted = 1 + replaced.sum() + made_and_deleted.sum()
+  if accepted != 10_000 { panic("{accepted} keys were accepted") }
+  if id_in(write(mal, "POST", "/rounds", "first", plan)) != id { panic("a retry wasn't known") }
 }
 
 // Runs rounds until one of the account's own limits stops him.
