@@ -1,12 +1,7 @@
 # Notes
 
 ## Open questions about the spec
-- **What should happen to a listener who has rated something, and should no longer be on the
-  panel?** The ticket that added removal makes no exception for them. But taking them out of the
-  report would drop their ratings, and SPEC.md and rules 1 and 6 let only the controls do that. So
-  removing them is refused. The cost is that someone who drops out partway keeps their place, and a
-  wrong member who rates one trial can hear the audio until the closing. Ending their access while
-  their ratings still count would keep the rules, but they'd stay in the report.
+None.
 
 ## Rules that must always hold
 1. A listener is set aside only by their ratings of the two controls, and never for a single miss.
@@ -20,9 +15,9 @@
 5. No method is declared better when the range for the difference includes zero.
 6. Only a listener can give or change their scores, and only while the round is open. None is lost.
 7. The engineer sees no score or result until the round has closed, and the report is then final.
-8. Equally good methods get an overall winner in about 5% of rounds at most, even when listeners
-   stop early (up to about 8% in small, uneven panels). The same goes for a winner on any of the
-   materials.
+8. If listeners' tastes follow a bell curve, equally good methods get an overall winner in about 5%
+   of rounds at most, even when listeners stop early (up to about 8% in small, uneven panels). The
+   same goes for a winner on any of the materials.
 9. What's played under a code is the version that its score goes to, and it can't change while the
    round is open.
 10. Only a round's own listeners can hear its audio.

@@ -107,8 +107,11 @@ until the round closes, because only the controls may keep someone's ratings out
 
 An upload is a WAV file of up to 50,000,000 bytes: 16-bit, 24-bit or 32-bit floating-point, mono or
 stereo, at 8,000 to 192,000 Hz. `role` is `original`, `degraded` or `method`, and `method` goes only
-with the last. An engineer may store 4 GiB. When a draft's plan is replaced,
-each file follows its clip's and method's names, and is dropped if either name goes.
+with the last. When a draft's plan is replaced, each file follows its clip's and method's names, and
+is dropped if either name goes.
+
+An engineer may store 4 GiB. Unfinished uploads don't count toward that, so an account can hold more
+of the disk for as long as it keeps them going.
 
 No route deletes just one file, but uploading it again replaces it. `DELETE /rounds/:id/audio` drops
 them all, so with any query parameter it gets 400 `unexpected_query`, unless a 404 or a 409 applies.
@@ -198,6 +201,11 @@ only one trial is always kept, but weighs only as much as that one trial.
 The ranges speak for these clips, as they'd be heard by more listeners. They say nothing about other
 music, even of the same material.
 
+**The 5% holds only if listeners' tastes follow a bell curve.** If they split into two camps, a panel
+of under five names a false winner far more often: 23% of the time with three listeners. A larger
+panel can too, if a few listeners strongly dislike a method. If one in ten does, that's about 43% of
+the time with eight listeners, and 12% with twenty. REVIEWS.md describes those simulations.
+
 ## What's proved, and what's tested
 
 Proved, taking the store library on trust. The proofs say nothing of a request that panics, or of
@@ -256,8 +264,6 @@ Only tested:
 - In simulated rounds of equally good methods, about 5% at most have an overall winner, even if the
   scores are all in tens or listeners stop early. That rises to about 8% in small, uneven panels.
   The same goes for a winner on any material. The simulated listeners' tastes follow a bell curve.
-  If tastes split into two camps, a panel of under five names a false winner far more often: 23% of
-  the time with three listeners, in the simulation that REVIEWS.md describes.
 - That a report from before listeners were weighed by their trials keeps its figures, and that a
   round that was open then gets the new ones.
 - The counts of trials and misses that the report gives for each listener.
