@@ -474,7 +474,11 @@ test "a start removes an upload that a crash cut off, and leaves anyone else's f
   with_server(() => {
     eve = sign_up("eve")
     id = draft_with_audio(eve)
-    scenarios.write_file("data/audio/mix.wav", "by hand")
+    hex = "0f".repeat(16)
+    for name in ["mix.wav", ".{hex}.wav.{hex[..16]}.saving~", ".{hex}.old.wav"] {
+      scenarios.write_file("data/audio/{name}", "by hand")
+    }
+
     before = audio_files()
     start_upload(eve, id)
     kill()

@@ -22,9 +22,10 @@ const name_bytes = 16
 
 fn is_sample_name(name: Str) -> Bool { codec.from_hex(name)?.size == name_bytes }
 
-// Until a file has all been written, the library calls it .NAME.SOMETHING.
+// Until a file has all been written, the library calls it .NAME.RANDOM.saving~.
 fn is_unfinished_upload(name: Str) -> Bool {
-  file_trees.is_unfinished(name) and name.split('.').get(1) is some(own) and is_sample_name(own)
+  ["", own, _, _] = name.split('.').list() else return false
+  is_sample_name(own) and file_trees.is_unfinished(name)
 }
 
 // Call this once the store is open, and before any upload. A whole file that no row names may be a
