@@ -318,7 +318,7 @@ test "a download that races with its file being cut is whole, if it completes" {
     (path, _) = (path_with(samples), open_for_ann(eve, id))
     replies = simulate(only: [], () => tasks.map_index(2, at => {
       if at == 0 { return some(hear(ann, id, 1, "reference")) }
-      wait(Duration.from_ms(Sim.below(4)))
+      wait(Duration.from_ms(Sim.below(80)))
       main_host().edit_disk(disk => disk.files[path].truncate(300_000))
       none
     }))
