@@ -1,5 +1,6 @@
 // These tests send idempotency keys to the real server, on a simulated network, disk and clock.
 import json
+import tasks
 import server/scenarios { anonymous, Call, kill, Reply, start, stored_rows, TestClient }
 import ./main
 import ./plan { Clip, max_clips, max_methods, Name, Plan }
@@ -123,5 +124,22 @@ test "a repeat gets its first reply and changes nothing, whatever has happened s
     }
 
     expect not rows.is_empty() and own_rows() == rows
+  })
+}
+
+// With `only: []` there are no faults, and just the order of the server's tasks changes.
+test "writes that race with their own repeats make and open one round, and all get its reply" {
+  with_server(() => {
+    eve = sign_up("eve")
+    replies = simulate(only: [], () => tasks.map_index(3, _ => {
+      made = eve.with_header("idempotency-key", "make").post("/rounds", scenes.sample_plan)
+      expect made.status() == 201
+      eve.with_header("idempotency-key", "open").post("/rounds/{made.text_at("id")}/open", "")
+    }))
+
+    listed = eve.get("/rounds")
+    expect listed.int_at("rounds.size") == 1
+    round = eve.get("/rounds/{listed.text_at("rounds.0.id")}")
+    for reply in replies { expect reply.status() == 200 and reply.body == round.body }
   })
 }
