@@ -164,8 +164,9 @@ sed -n 's|.*audio: not in the store: ||p' start.log > unused.log
 
 A listener misses a trial by scoring the original below `original_at_least`, or the degraded copy
 above `degraded_at_most`. They're set aside if they miss at least two, and more than
-`max_missed_percent` of those that they rated. `listeners` has each one's counts. Someone who rated
-only one trial is always kept, but weighs only as much as that one trial.
+`max_missed_percent` of those that they rated. A trial in which they miss both controls is one miss.
+`listeners` has each one's counts. Someone who rated one trial or none is always kept, but weighs
+only as much as they rated. **So a round with one clip screens nobody.**
 
 `comparisons` has an entry like this for each pair of methods:
 
