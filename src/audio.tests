@@ -1,23 +1,19 @@
 // These tests upload audio to the real server, on a simulated network, disk and clock. The numbered
 // cases are from the ticket that added audio.
-import json
 import sim
 import tasks
 import server/scenarios {
   anonymous, becomes_true, count_files_containing, kill, start, TestClient, wait, write_bytes,
 }
-import ./main
-import ./plan { Clip }
+import ./sample_plans { audio_plan, plan_with_names }
 import ./scenes {
-  audio_files, audio_path, cue_sheet, hear, new_listener, version_name, audio_plan, draft_round,
+  with_server, audio_files, audio_path, cue_sheet, hear, new_listener, version_name, draft_round,
   draft_with_audio, sample_file, sign_up, upload, version_names,
 }
 import ./sounds { bad_files, chunk, format_chunk, Header, riff, samples_16, tag_chunk, wav_file }
 import ./state { Status }
 
 with scenarios
-
-fn with_server(scene: fn()) { scenarios.run(main.main, scene) }
 
 // Returns the frames of each entry in the list, or 0 if it has no audio.
 fn frames(engineer: TestClient, id: Str) -> List<Int> {
@@ -114,19 +110,12 @@ test "case 5: a bad file, a wrong name or another member changes nothing" {
   })
 }
 
-fn plan_with(methods: [Text], clips: [Text]) -> Text {
-  json.encode(Plan {
-    title: "Stretch",
-    methods: methods.map(name => name),
-    clips: clips.map(name => Clip { name, material: "drums" }),
-  })
-}
-
 test "case 4: files follow their names into a new plan" {
   with_server(() => {
     eve = sign_up("eve")
     id = draft_with_audio(eve)
-    expect eve.put("/rounds/{id}", plan_with(["WSOLA", "original"], ["aria", "snare"])).status()
+    expect eve.put("/rounds/{id}", plan_with_names(["WSOLA", "original"], ["aria", "snare"]))
+        .status()
       == 200
     listed = eve.get("/rounds/{id}/audio")
     expect listed.text_at("files.0.clip") == "aria" and listed.text_at("files.6.method") == "WSOLA"
@@ -153,7 +142,7 @@ test "whichever names a new plan has, and in whatever order, each keeps its own 
   (methods, clips) = (each(orders), each(orders))
   with_server(() => {
     eve = sign_up("eve")
-    id = draft_round(eve, plan_with(orders[0], orders[0]))
+    id = draft_round(eve, plan_with_names(orders[0], orders[0]))
     var model = Map<(Text, Text), Int>()
     for clip in orders[0] {
       for version in ["original", "degraded", "a", "b", "c"] {
@@ -165,7 +154,7 @@ test "whichever names a new plan has, and in whatever order, each keeps its own 
       }
     }
 
-    expect eve.put("/rounds/{id}", plan_with(methods, clips)).status() == 200
+    expect eve.put("/rounds/{id}", plan_with_names(methods, clips)).status() == 200
     versions: List<Text> = ["original", "degraded"] + methods
     expect frames(eve, id) == clips.flat_map(clip => {
       versions.map(version => model.get((clip.lower_ascii(), version.lower_ascii())) else 0)
@@ -365,12 +354,12 @@ test "an upload that's half sent when the plan is replaced goes by the new plan"
     eve = sign_up("eve")
     id = draft_with_audio(eve)
     start_upload(eve, id)
-    _ = eve.put("/rounds/{id}", plan_with(["wsola", "vocoder"], ["aria", "snare"]))
+    _ = eve.put("/rounds/{id}", plan_with_names(["wsola", "vocoder"], ["aria", "snare"]))
     expect finish_upload().starts_with("HTTP/1.1 200")
     expect frames(eve, id) == [2, 2, 2, 2, 3, 2, 8, 4]
 
     start_upload(eve, id)
-    _ = eve.put("/rounds/{id}", plan_with(["psola", "vocoder"], ["aria", "snare"]))
+    _ = eve.put("/rounds/{id}", plan_with_names(["psola", "vocoder"], ["aria", "snare"]))
     expect finish_upload().contains("unknown_version")
     expect frames(eve, id) == [2, 2, 0, 2, 3, 2, 0, 4]
   })
@@ -440,7 +429,9 @@ test "whatever fails as a plan is replaced, each name keeps its own file" {
   with_server(() => {
     eve = sign_up("eve")
     id = draft_with_audio(eve)
-    _ = simulate(() => eve.put("/rounds/{id}", plan_with(["wsola", "vocoder"], ["aria", "snare"])))
+    _ = simulate(
+      () => eve.put("/rounds/{id}", plan_with_names(["wsola", "vocoder"], ["aria", "snare"]))
+    )
     expect samples_heard(eve, id, "snare", "wsola") == samples_16([10, 11, 12, 0])
   })
 }

@@ -1,28 +1,15 @@
 // These tests play audio from the real server, on a simulated network, disk and clock. The numbered
 // cases are from the ticket that added audio.
 import server/scenarios { anonymous, kill, start, TestClient }
-import ./main
+import ./sample_plans { audio_plan }
 import ./scenes {
-  audio_plan, cue_sheet, draft_round, draft_with_audio, hear, new_listener, open_round, sample_file,
-  sign_up, upload, version_name, version_names,
+  with_server, open_draft, open_with_audio, trial_of, cue_sheet, draft_round, draft_with_audio,
+  hear, new_listener, open_round, sample_file, sign_up, upload, version_name, version_names,
 }
 import ./sheet { CuedTrial }
 import ./sounds { from_hex, Header, samples_16, wav_file }
 
 with scenarios
-
-fn with_server(scene: fn()) { scenarios.run(main.main, scene) }
-
-// Opens the round, and enrolls Ann.
-fn open_for_ann(engineer: TestClient, id: Str) -> TestClient {
-  expect engineer.post("/rounds/{id}/open", "").status() == 200
-  new_listener(engineer, id, "ann")
-}
-
-fn trial_of(engineer: TestClient, id: Str, name: Str, clip: Str) -> CuedTrial {
-  trials = cue_sheet(engineer, id, name)
-  trials.first_where(trial => trial.clip == clip) else panic("no such clip")
-}
 
 // Returns the file under each of the trial's codes, by the name of its version on the cue sheet.
 // Their replies' headers have to be the reference's, and the reference has to be the original.
@@ -48,8 +35,8 @@ test "case 1: each code plays its own version, padded to the clip's longest" {
   )
   with_server(() => {
     eve = sign_up("eve")
-    id = draft_with_audio(eve)
-    ann = open_for_ann(eve, id)
+    id = open_with_audio(eve)
+    ann = new_listener(eve, id, "ann")
     for _ in 0..2 {
       expect ann.get("/listening/{id}").json_at("has_audio") == "true"
       snare = files_heard(ann, id, trial_of(eve, id, "ann", "snare"))
@@ -85,7 +72,7 @@ test "case 2: 24-bit and floating-point files get plain headers, and a pad byte 
       _ = upload(eve, id, "aria", version, wav_file(List.filled(16, u8(at + 1)), floats))
     }
 
-    ann = open_for_ann(eve, id)
+    ann = new_listener(eve, open_draft(eve, id), "ann")
     snare = files_heard(ann, id, trial_of(eve, id, "ann", "snare"))
     aria = files_heard(ann, id, trial_of(eve, id, "ann", "aria"))
     for at, version in version_names {
@@ -107,7 +94,7 @@ test "a file that's sent in many pieces comes out whole, as does a long silence"
     eve = sign_up("eve")
     id = draft_with_audio(eve)
     expect upload(eve, id, "aria", longest, wav_file(long)).status() == 200
-    ann = open_for_ann(eve, id)
+    ann = new_listener(eve, open_draft(eve, id), "ann")
     for version, file in files_heard(ann, id, trial_of(eve, id, "ann", "aria")) {
       var samples = if version == longest {
         copy long
@@ -131,7 +118,7 @@ test "after the plan's names have moved, a code still plays the file that was up
     eve = sign_up("eve")
     id = draft_with_audio(eve)
     expect eve.put("/rounds/{id}", moved).status() == 200
-    ann = open_for_ann(eve, id)
+    ann = new_listener(eve, open_draft(eve, id), "ann")
     for version, file in files_heard(ann, id, trial_of(eve, id, "ann", "aria")) {
       expect file == sample_file("aria", version)
     }
@@ -141,8 +128,8 @@ test "after the plan's names have moved, a code still plays the file that was up
 test "case 6: only a listener hears a trial, by its own codes, and until the closing" {
   with_server(() => {
     (eve, cy) = (sign_up("eve"), sign_up("cy"))
-    id = draft_with_audio(eve)
-    (ann, _) = (open_for_ann(eve, id), new_listener(eve, id, "bo"))
+    id = open_with_audio(eve)
+    (ann, _) = (new_listener(eve, id, "ann"), new_listener(eve, id, "bo"))
     (own, others) = (cue_sheet(eve, id, "ann"), cue_sheet(eve, id, "bo"))
     expect hear(ann, id, 1, own[1].cues[0].code).status() == 404
     expect hear(ann, id, 1, others[0].cues[0].code).status() == 404

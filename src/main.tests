@@ -6,16 +6,15 @@ import server/request_search
 import server/scenarios { anonymous, kill, Reply, start, TestClient }
 import server/two_worlds
 import ./plan { Clip, Plan }
+import ./sample_plans { sample_plan }
 import ./sheet { CuedTrial }
 import ./scenes {
-  cue_sheet, draft_round, enroll, hear, listener_id, new_listener, open_round, put_scores, rate,
-  sample_plan, sign_up, upload, version_name, version_names, sample_file,
+  with_server, cue_sheet, draft_round, enroll, hear, listener_id, new_listener, open_round,
+  put_scores, rate, open_with_audio, sign_up, upload, version_name, version_names, sample_file,
 }
 import ./sounds { chunk, format_chunk, Header, riff, tag_chunk, wav_file }
 
 with scenarios
-
-fn with_server(scene: fn()) { scenarios.run(main, scene) }
 
 test "a new round is a draft, with the usual limits unless it gives its own" {
   with_server(() => {
@@ -103,7 +102,7 @@ test "a member whose name is an email address is a listener like any other" {
     (eve, early) = (sign_up("eve@example.com"), sign_up("ann@example.com"))
     start([])
     listeners = [early, sign_up("dj@home"), sign_up("ann")]
-    id = eve.post("/rounds/{scenes.draft_with_audio(eve)}/open", "").text_at("id")
+    id = open_with_audio(eve)
     for listener in listeners {
       enrolled = enroll(eve, id, listener.name)
       expect enrolled.status() == 201 and enrolled.text_at("name") == listener.name

@@ -3,21 +3,14 @@
 import json
 import tasks
 import server/scenarios { anonymous, kill, start, TestClient }
-import ./main
-import ./plan { Clip, Plan }
+import ./sample_plans { audio_plan, plan_sized }
 import ./scenes {
-  audio_plan, cue_sheet, draft_round, draft_with_audio, hear, listener_id, new_listener, open_round,
-  rate, sample_file, sign_up, version_name,
+  with_server, open_with_audio, cue_sheet, draft_round, draft_with_audio, hear, listener_id,
+  new_listener, open_round, rate, sample_file, sign_up, version_name,
 }
 import ./sounds { samples_16 }
 
 with scenarios
-
-fn with_server(scene: fn()) { scenarios.run(main.main, scene) }
-
-fn open_with_audio(engineer: TestClient) -> Text {
-  engineer.post("/rounds/{draft_with_audio(engineer)}/open", "").text_at("id")
-}
 
 fn take_off(caller: TestClient, id: Str, member_id: Str) -> scenarios.Reply {
   caller.delete("/rounds/{id}/listeners/{member_id}")
@@ -211,12 +204,7 @@ test "case 5: a removal frees a place among the round's 200" {
 
 test "case 6: a removal frees entries among the engineer's 250,000" {
   set_time_limit(2m)
-  plan = json.encode(Plan {
-    title: "Stretch",
-    methods: List.filled_by(10, at => "method {at}"),
-    clips: List.filled_by(100, at => Clip { name: "clip {at}", material: "drums" }),
-  })
-
+  plan = json.encode(plan_sized(10, 100))
   with_server(() => {
     eve = sign_up("eve")
     for _ in 0..54 { _ = draft_round(eve, plan) }

@@ -2,13 +2,11 @@
 import json
 import tasks
 import server/scenarios { anonymous, Call, kill, Reply, start, stored_rows, TestClient }
-import ./main
 import ./plan { Clip, max_clips, max_methods, Name, Plan }
-import ./scenes { cue_sheet, draft_round, sample_file, sign_up }
+import ./sample_plans { sample_plan }
+import ./scenes { with_server, cue_sheet, draft_round, sample_file, sign_up }
 
 with scenarios
-
-fn with_server(scene: fn()) { scenarios.run(main.main, scene) }
 
 // JSON takes six bytes for each of these characters, which is the most for any.
 fn long_name(number: Int) -> Name { number.zero_pad(2) + "\u{1}".repeat(78) }
@@ -132,7 +130,7 @@ test "writes that race with their own repeats make and open one round, and all g
   with_server(() => {
     eve = sign_up("eve")
     replies = simulate(only: [], () => tasks.map_index(3, _ => {
-      made = eve.with_header("idempotency-key", "make").post("/rounds", scenes.sample_plan)
+      made = eve.with_header("idempotency-key", "make").post("/rounds", sample_plan)
       expect made.status() == 201
       eve.with_header("idempotency-key", "open").post("/rounds/{made.text_at("id")}/open", "")
     }))

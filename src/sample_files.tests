@@ -5,16 +5,14 @@ import tasks
 import server/scenarios {
   becomes_true, checkpoint, kill, main_host, remove_file, start, TestClient, wait, write_file,
 }
-import ./main
+import ./sample_plans { audio_plan, one_clip_plan }
 import ./scenes {
-  audio_files, audio_plan, cue_sheet, Files, files_under, draft_round, enroll, hear, sign_up,
-  upload, version_name, version_names,
+  with_server, audio_files, draft_with_files, new_listener, open_draft, trial_of, cue_sheet, Files,
+  files_under, draft_round, enroll, hear, sign_up, upload, version_name, version_names,
 }
 import ./sounds { wav_file }
 
 with scenarios
-
-fn with_server(scene: fn()) { scenarios.run(main.main, scene) }
 
 // Stops the server, and returns its store's files.
 fn stop() -> Files {
@@ -36,22 +34,8 @@ fn samples_of(id: Str, clip: Str, version: Str) -> List<u8> {
   copy "{id} {clip} {version}".pad_end(16_000, '~').bytes
 }
 
-fn draft_for_cases(engineer: TestClient) -> Text {
-  id = draft_round(engineer, audio_plan)
-  for clip in ["snare", "aria"] {
-    for version in version_names {
-      file = wav_file(samples_of(id, clip, version))
-      expect upload(engineer, id, clip, version, file).status() == 200
-    }
-  }
-
-  id
-}
-
-fn open_for_ann(engineer: TestClient, id: Str) -> Text {
-  expect engineer.post("/rounds/{id}/open", "").status() == 200
-  expect enroll(engineer, id, "ann").status() == 201
-  id
+fn marked_file(id: Str, clip: Str, version: Str) -> List<u8> {
+  wav_file(samples_of(id, clip, version))
 }
 
 // Returns what Ann gets for the clip's reference and for each of its codes, with their versions.
@@ -61,8 +45,7 @@ fn replies_for(
   id: Str,
   clip: Str,
 ) -> List<(Text, scenarios.Reply)> {
-  trials = cue_sheet(engineer, id, "ann")
-  trial = trials.first_where(dealt => dealt.clip == clip) else panic("no such clip")
+  trial = trial_of(engineer, id, "ann", clip)
   var replies = trial.cues.map(cue => (version_name(cue), hear(ann, id, trial.number, cue.code)))
   replies.push(("original", hear(ann, id, trial.number, "reference")))
   replies
@@ -77,8 +60,9 @@ fn expect_to_play(engineer: TestClient, ann: TestClient, id: Str, clip: Str) {
 
 test "case 1: starts without the store keep the audio, and say how many files they kept" {
   with_server(() => {
-    (eve, ann) = (sign_up("eve"), sign_up("ann"))
-    id = open_for_ann(eve, draft_for_cases(eve))
+    eve = sign_up("eve")
+    id = open_draft(eve, draft_with_files(eve, marked_file))
+    ann = new_listener(eve, id, "ann")
     (audio, store) = (audio_files(), stop())
     var other = Files()
     for _ in 0..2 {
@@ -100,13 +84,15 @@ test "case 1: starts without the store keep the audio, and say how many files th
 test "case 2: a start on an older store keeps the newer audio, and someone else's file" {
   own = "data/audio/d41d8cd98f00b204e9800998ecf8427e"
   with_server(() => {
-    (eve, ann) = (sign_up("eve"), sign_up("ann"))
-    first = open_for_ann(eve, draft_for_cases(eve))
+    eve = sign_up("eve")
+    first = open_draft(eve, draft_with_files(eve, marked_file))
+    ann = new_listener(eve, first, "ann")
     older = stop()
     write_file(own, "by hand")
     lasting = audio_files()
     start([])
-    second = open_for_ann(eve, draft_for_cases(eve))
+    second = open_draft(eve, draft_with_files(eve, marked_file))
+    expect enroll(eve, second, "ann").status() == 201
     newer = stop()
 
     since = checkpoint()
@@ -156,8 +142,9 @@ test "case 3: none of a clip plays while one of its files is missing or has the 
   ]
   (version, size) = each(damage)
   with_server(() => {
-    (eve, ann) = (sign_up("eve"), sign_up("ann"))
-    id = open_for_ann(eve, draft_for_cases(eve))
+    eve = sign_up("eve")
+    id = open_draft(eve, draft_with_files(eve, marked_file))
+    ann = new_listener(eve, id, "ann")
     whole = samples_of(id, "snare", version)
     (path, since) = (path_with(whole), checkpoint())
     match size {
@@ -179,11 +166,12 @@ test "case 3: none of a clip plays while one of its files is missing or has the 
 
 test "case 3: a version that was uploaded short isn't damaged" {
   with_server(() => {
-    (eve, ann) = (sign_up("eve"), sign_up("ann"))
-    id = draft_for_cases(eve)
+    eve = sign_up("eve")
+    id = draft_with_files(eve, marked_file)
     short = copy samples_of(id, "snare", "wsola")[..4_000]
     expect upload(eve, id, "snare", "wsola", wav_file(short)).status() == 200
-    for (version, reply) in replies_for(eve, ann, open_for_ann(eve, id), "snare") {
+    ann = new_listener(eve, open_draft(eve, id), "ann")
+    for (version, reply) in replies_for(eve, ann, id, "snare") {
       expect reply.status() == 200 and reply.bytes().size == 16_044
       if version == "wsola" {
         expect reply.bytes() == wav_file(short + List.filled(12_000, u8(0)))
@@ -257,13 +245,13 @@ test "whatever happens to a clip's files, it all plays whole or is all refused a
   uploads = List.filled_by(4, at => List.filled(sample_sizes[versions[at].0], u8(at + 1)))
   longest = uploads.map(samples => samples.size).max() else panic("there are four")
   with_server(() => {
-    (eve, ann) = (sign_up("eve"), sign_up("ann"))
+    eve = sign_up("eve")
     id = draft_round(eve, one_clip_plan)
     for at, samples in uploads {
       _ = upload(eve, id, "aria", version_names[at], wav_file(samples))
     }
 
-    _ = open_for_ann(eve, id)
+    ann = new_listener(eve, open_draft(eve, id), "ann")
 
     var damaged = List<Text>()
     for at, (size, harm) in versions {
@@ -286,9 +274,6 @@ test "whatever happens to a clip's files, it all plays whole or is all refused a
   })
 }
 
-const one_clip_plan =
-  `{"title": "a", "methods": ["vocoder", "wsola"], "clips": [{"name": "aria", "material": "b"}]}`
-
 fn do_harm(path: Str, whole: [u8], harm: Harm) {
   match harm {
     :resized(size) => write_file(path, List.filled(sample_sizes[size], whole[0]))
@@ -303,7 +288,7 @@ fn do_harm(path: Str, whole: [u8], harm: Harm) {
 test "a download that races with its file being cut is whole, if it completes" {
   samples = List.filled(400_000, u8(1))
   with_server(() => {
-    (eve, ann) = (sign_up("eve"), sign_up("ann"))
+    eve = sign_up("eve")
     id = draft_round(eve, one_clip_plan)
     for version in version_names {
       _ = upload(
@@ -315,7 +300,7 @@ test "a download that races with its file being cut is whole, if it completes" {
       )
     }
 
-    (path, _) = (path_with(samples), open_for_ann(eve, id))
+    (path, ann) = (path_with(samples), new_listener(eve, open_draft(eve, id), "ann"))
     replies = simulate(only: [], () => tasks.map_index(2, at => {
       if at == 0 { return some(hear(ann, id, 1, "reference")) }
       wait(Duration.from_ms(Sim.below(80)))

@@ -1,27 +1,31 @@
 // Helpers for the tests that run the whole server, on a simulated network, disk and clock.
 import json
 import server/scenarios { Reply, TestClient, anonymous, as_user }
+import ./main
+import ./sample_plans { audio_plan, sample_plan }
 import ./sheet { Cue, CuedTrial }
 import ./sounds { chunk, format_chunk, riff, samples_16, tag_chunk, wav_file }
+
+pub fn with_server(scene: fn()) { scenarios.run(main.main, scene) }
 
 pub fn sign_up(name: Str) -> TestClient {
   as_user(name).with_login(anonymous().post("/join", "name={name}&password={name}+password", :form))
 }
-
-pub const sample_plan = """
-  \{"title": "Stretch", "methods": ["vocoder", "wsola"], "clips": [
-    \{"name": "cello", "material": "strings"},
-    \{"name": "aria", "material": "voice"},
-    \{"name": "snare", "material": "drums"}]}
-  """
 
 // Returns the new round's id.
 pub fn draft_round(engineer: TestClient, plan: Str = sample_plan) -> Text {
   engineer.post("/rounds", plan).text_at("id")
 }
 
+// Returns the same id.
+pub fn open_draft(engineer: TestClient, id: Str) -> Text {
+  opened = engineer.post("/rounds/{id}/open", "")
+  expect opened.status() == 200
+  opened.text_at("id")
+}
+
 pub fn open_round(engineer: TestClient, plan: Str = sample_plan) -> Text {
-  engineer.post("/rounds/{draft_round(engineer, plan)}/open", "").text_at("id")
+  open_draft(engineer, draft_round(engineer, plan))
 }
 
 pub fn enroll(engineer: TestClient, id: Str, name: Str) -> Reply {
@@ -48,6 +52,11 @@ pub fn cue_sheet(engineer: TestClient, id: Str, name: Str) -> List<CuedTrial> {
   json.try_decode<List<CuedTrial>>(sheet.json_at("trials")) else panic("not a cue sheet")
 }
 
+pub fn trial_of(engineer: TestClient, id: Str, name: Str, clip: Str) -> CuedTrial {
+  trials = cue_sheet(engineer, id, name)
+  trials.first_where(trial => trial.clip == clip) else panic("no such clip")
+}
+
 pub fn version_name(cue: Cue) -> Text { cue.method else cue.role.name }
 
 // `ear` is given the names of a clip and a version, and returns a score.
@@ -59,12 +68,6 @@ pub fn rate(listener: TestClient, id: Str, trial: CuedTrial, ear: fn(Str, Str) -
 pub fn put_scores(listener: TestClient, id: Str, number: Int, scores: Map<Text, Int>) -> Reply {
   listener.put("/listening/{id}/trials/{number}", json.object().put("scores", scores).finish())
 }
-
-pub const audio_plan = """
-  \{"title": "Stretch", "methods": ["vocoder", "wsola"], "clips": [
-    \{"name": "snare", "material": "drums"},
-    \{"name": "aria", "material": "voice"}]}
-  """
 
 pub const version_names: List<Text> = ["original", "degraded", "vocoder", "wsola"]
 
@@ -78,7 +81,7 @@ pub fn upload(engineer: TestClient, id: Str, clip: Str, version: Str, file: [u8]
   engineer.call_with_bytes("PUT", audio_path(id, clip, version), file)
 }
 
-// The files of the ticket's first case.
+// A few samples that no other version has. Snare's versions differ in length, and one has tags.
 pub fn sample_file(clip: Str, version: Str) -> List<u8> {
   if clip != "snare" {
     at = u16(version_names.find_where(name => name == version) else panic("no such version"))
@@ -96,16 +99,25 @@ pub fn sample_file(clip: Str, version: Str) -> List<u8> {
   }
 }
 
-// Returns the id of a draft that has all of those files.
-pub fn draft_with_audio(engineer: TestClient) -> Text {
+// Returns the id of a draft of `audio_plan` that has all eight files. `file_for` is given that id
+// and the names of a clip and a version.
+pub fn draft_with_files(engineer: TestClient, file_for: fn(Str, Str, Str) -> List<u8>) -> Text {
   id = draft_round(engineer, audio_plan)
   for clip in ["snare", "aria"] {
     for version in version_names {
-      expect upload(engineer, id, clip, version, sample_file(clip, version)).status() == 200
+      expect upload(engineer, id, clip, version, file_for(id, clip, version)).status() == 200
     }
   }
 
   id
+}
+
+pub fn draft_with_audio(engineer: TestClient) -> Text {
+  draft_with_files(engineer, (_, clip, version) => sample_file(clip, version))
+}
+
+pub fn open_with_audio(engineer: TestClient) -> Text {
+  open_draft(engineer, draft_with_audio(engineer))
 }
 
 pub fn hear(listener: TestClient, id: Str, number: Int, code: Str) -> Reply {

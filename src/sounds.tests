@@ -53,7 +53,7 @@ pub fn samples_16(samples: [u16]) -> List<u8> {
   samples.flat_map(sample => copy sample.le_bytes()[..])
 }
 
-// The files of the ticket's fifth case.
+// Files that an upload has to refuse: not WAV, in another format, without a frame, or cut short.
 pub fn bad_files() -> List<List<u8>> {
   twelve = List.filled(12, u8(1))
   [

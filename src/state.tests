@@ -2,6 +2,7 @@
 // would notice if a rule were weakened or removed.
 import ./plan { Clip, Limits, Score }
 import ./recordings { Recording }
+import ./sample_plans { plan_sized }
 import ./wav { Format, Frames, Rate, Shape }
 
 fn broken_rule(before: State, user_id: Str, make_edit: fn(edit State)) -> Text? {
@@ -224,14 +225,6 @@ test "a round has at most 200 listeners" {
 }
 
 const no_room = "Your rounds take up too much room."
-
-fn plan_sized(methods: Size, clips: Size) -> Plan {
-  Plan {
-    title: "Stretch",
-    methods: List.filled_by(methods, at => "method {at}"),
-    clips: List.filled_by(clips, at => Clip { name: "clip {at}", material: "drums" }),
-  }
-}
 
 fn State.put_draft(edit self, id: Str, plan: Plan, owner: Str = "eve") {
   @rounds.put(id, Private(owner, Round { plan }))

@@ -1,17 +1,9 @@
 import clock { FakeRandom }
-import ./plan { Clip }
-
-fn plan_with(methods: Int, clips: Int) -> Plan {
-  Plan {
-    title: "Stretch",
-    methods: List.filled_by(methods, at => "method {at}"),
-    clips: List.filled_by(clips, at => Clip { name: "clip {at}", material: "drums" }),
-  }
-}
+import ./sample_plans { plan_sized }
 
 test "a listener gets each clip once, with every version under a code of its own" {
   (methods, clips) = (each(2, 10), each(1, 100))
-  trials = deal(plan_with(methods, clips))
+  trials = deal(plan_sized(methods, clips))
   expect trials.map(trial => Int(trial.clip)).sorted() == List.filled_by(clips, at => Int(at))
 
   for trial in trials {
@@ -25,14 +17,14 @@ test "a listener gets each clip once, with every version under a code of its own
 // Each count should be about 200, give or take 14.
 test "every order of the versions is equally likely" {
   var counts = Map<Text, Int>()
-  for _ in 0..4_800 { counts.increment("{deal(plan_with(2, 1))[0].versions}") }
+  for _ in 0..4_800 { counts.increment("{deal(plan_sized(2, 1))[0].versions}") }
   expect counts.size == 24 and counts.all((_, count) => 130 < count < 270)
 }
 
 test "every order of the clips is equally likely" {
   var counts = Map<Text, Int>()
   for _ in 0..1_200 {
-    counts.increment("{deal(plan_with(2, 3)).map(trial => trial.clip)}")
+    counts.increment("{deal(plan_sized(2, 3)).map(trial => trial.clip)}")
   }
 
   expect counts.size == 6 and counts.all((_, count) => 130 < count < 270)
@@ -42,7 +34,7 @@ test "every order of the clips is equally likely" {
 test "with the most methods, every version is as likely in every place" {
   var counts = Map<Text, Int>()
   for _ in 0..24 {
-    for trial in deal(plan_with(10, 100)) {
+    for trial in deal(plan_sized(10, 100)) {
       for at, version in trial.versions { counts.increment("{version} at {at}") }
     }
   }
@@ -55,7 +47,7 @@ test "where the original is in one trial says nothing of where it is in the next
   var counts = Map<(Int, Int), Int>()
   for _ in 0..3_200 {
     places =
-      deal(plan_with(2, 2)).map(trial => Int(trial.versions.find(:original) else panic("lost")))
+      deal(plan_sized(2, 2)).map(trial => Int(trial.versions.find(:original) else panic("lost")))
     counts.increment((places[0], places[1]))
   }
 
@@ -68,7 +60,7 @@ test "any order of the versions can be behind the very same codes" {
   for number in 0..24 {
     with Random = FakeRandom.new() {
       for draw in [number % 2, number / 2 % 3, number / 6] { Random.below.answer_next(draw) }
-      trials.push(deal(plan_with(2, 1))[0])
+      trials.push(deal(plan_sized(2, 1))[0])
     }
   }
 
@@ -80,7 +72,7 @@ test "sorting the codes doesn't find a control" {
   control: Version = each(:original, :degraded)
   var counts = Map<Int, Int>()
   for _ in 0..800 {
-    trial = deal(plan_with(2, 1))[0]
+    trial = deal(plan_sized(2, 1))[0]
     code = trial.codes[trial.versions.find(control) else panic("no control")]
     counts.increment(trial.codes.count(other => other < code))
   }
@@ -89,7 +81,7 @@ test "sorting the codes doesn't find a control" {
 }
 
 test "each score goes back to the version that was behind its code" {
-  trial = deal(plan_with(3, 1))[0]
+  trial = deal(plan_sized(3, 1))[0]
   expect trial.rating() is none
 
   var by_code = Map<Text, Score>()
