@@ -1,10 +1,10 @@
-// These tests send idempotency keys to the real server, on a simulated network, disk and clock.
+// A write is sent again under the same idempotency key.
 import json
 import tasks
 import server/scenarios { anonymous, Call, kill, Reply, start, stored_rows, TestClient }
 import ./plan { Clip, max_clips, max_methods, Name, Plan }
 import ./sample_plans { sample_plan }
-import ./scenes { with_server, cue_sheet, draft_round, sample_file, sign_up }
+import ./scenes { audio_path, cue_sheet, draft_round, sample_file, sign_up, with_server }
 
 with scenarios
 
@@ -75,7 +75,7 @@ test "on every route that writes, a key stores only a little, however large the 
     var sent = Sent {}
     sent.run_round(eve, ann)
 
-    path = scenes.audio_path(draft_round(eve), "aria", "wsola")
+    path = audio_path(draft_round(eve), "aria", "wsola")
     _ = sent.measure("PUT /rounds/:id/audio", key => {
       keyed = eve.with_header("idempotency-key", key)
       keyed.call_with_bytes("PUT", path, sample_file("aria", "wsola"))

@@ -1,5 +1,4 @@
-// These tests tamper with the real server's data, on a simulated network, disk and clock. The
-// numbered cases are from the ticket about losing audio.
+// The audio's files outlast a start on the wrong store, and a damaged one is never played.
 import sim
 import tasks
 import server/scenarios {
@@ -7,8 +6,9 @@ import server/scenarios {
 }
 import ./sample_plans { audio_plan, one_clip_plan }
 import ./scenes {
-  with_server, audio_files, draft_with_files, new_listener, open_draft, trial_of, cue_sheet, Files,
-  files_under, draft_round, enroll, hear, sign_up, upload, version_name, version_names,
+  audio_files, cue_sheet, draft_round, draft_with_files, enroll, Files, files_under, hear,
+  new_listener, open_draft, rate, sign_up, trial_of, upload, version_name, version_names,
+  with_server,
 }
 import ./sounds { wav_file }
 
@@ -58,7 +58,7 @@ fn expect_to_play(engineer: TestClient, ann: TestClient, id: Str, clip: Str) {
   }
 }
 
-test "case 1: starts without the store keep the audio, and say how many files they kept" {
+test "starts without the store keep the audio, and say how many files they kept" {
   with_server(() => {
     eve = sign_up("eve")
     id = open_draft(eve, draft_with_files(eve, marked_file))
@@ -81,7 +81,7 @@ test "case 1: starts without the store keep the audio, and say how many files th
   })
 }
 
-test "case 2: a start on an older store keeps the newer audio, and someone else's file" {
+test "a start on an older store keeps the newer audio, and someone else's file" {
   own = "data/audio/d41d8cd98f00b204e9800998ecf8427e"
   with_server(() => {
     eve = sign_up("eve")
@@ -132,7 +132,7 @@ fn expect_refusal(engineer: TestClient, ann: TestClient, id: Str, clip: Str) {
   }
 }
 
-test "case 3: none of a clip plays while one of its files is missing or has the wrong length" {
+test "none of a clip plays while one of its files is missing or has the wrong length" {
   damage: List<(Text, Size?)> = [
     ("wsola", 4_000),
     ("wsola", 15_998),
@@ -156,7 +156,7 @@ test "case 3: none of a clip plays while one of its files is missing or has the 
     expect since.was_logged(path)
     expect_to_play(eve, ann, id, "aria")
     for trial in cue_sheet(eve, id, "ann") {
-      expect scenes.rate(ann, id, trial, (_, _) => 50).status() == 200
+      expect rate(ann, id, trial, (_, _) => 50).status() == 200
     }
 
     write_file(path, whole)
@@ -164,7 +164,7 @@ test "case 3: none of a clip plays while one of its files is missing or has the 
   })
 }
 
-test "case 3: a version that was uploaded short isn't damaged" {
+test "a version that was uploaded short isn't damaged" {
   with_server(() => {
     eve = sign_up("eve")
     id = draft_with_files(eve, marked_file)

@@ -1,4 +1,5 @@
-// Helpers for the tests that run the whole server, on a simulated network, disk and clock.
+// Helpers for the scenes, which are the tests that run the whole server, on a simulated network,
+// disk and clock. Each subject's scenes have a file of their own, such as scoring.tests.
 import json
 import server/scenarios { Reply, TestClient, anonymous, as_user }
 import ./main
@@ -139,3 +140,29 @@ pub fn files_under(prefix: Str) -> Files {
 }
 
 pub fn audio_files() -> Files { files_under("data/audio/") }
+
+// Returns the frames of each version in the engineer's list, or 0 if it has no audio.
+pub fn frames(engineer: TestClient, id: Str) -> List<Int> {
+  listed = engineer.get("/rounds/{id}/audio")
+  List.filled_by(listed.int_at("files.size"), at => {
+    if listed.json_at("files.{at}.audio") == "null" {
+      0
+    } else {
+      listed.int_at("files.{at}.audio.frames")
+    }
+  })
+}
+
+// Opens the round if it's still a draft, and returns the samples that a new listener hears.
+pub fn samples_heard(engineer: TestClient, id: Str, clip: Str, version: Str) -> List<u8> {
+  _ = engineer.post("/rounds/{id}/open", "")
+  ann = new_listener(engineer, id, "ann")
+  for trial in cue_sheet(engineer, id, "ann") {
+    for cue in trial.cues {
+      if trial.clip != clip or version_name(cue) != version { continue }
+      return copy hear(ann, id, trial.number, cue.code).bytes()[44..]
+    }
+  }
+
+  panic("no such version")
+}

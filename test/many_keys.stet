@@ -1,5 +1,5 @@
-// Sends the built server an idempotency key with every write. These are cases 5 and 6 of the ticket
-// about losing audio: one account's keys can't fill the server, and ordinary use isn't refused.
+// Sends the built server an idempotency key with every write. One account's keys can't fill the
+// server, and ordinary use isn't refused.
 import codec
 import exec
 import json { Json }

@@ -39,8 +39,7 @@ fn check_listening(url: Url, engineer: web.Client, id: Str) {
   _ = listener.request("/listening/{id}/trials/1", web.Request { method: "PUT", body: :json(body) })
 }
 
-// This is case 7 of the ticket that added removal. Bob leaves the old round, and stays in a new
-// one.
+// Bob is removed from the old round, and stays in a new one.
 fn check_removal(url: Url, engineer: web.Client, id: Str) {
   bob = sign_up(url, "bob")
   plan = json.parse(engineer.get("/rounds/{id}").body).at("plan").json()

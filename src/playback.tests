@@ -1,10 +1,10 @@
-// These tests play audio from the real server, on a simulated network, disk and clock. The numbered
-// cases are from the ticket that added audio.
+// A listener hears the versions behind their codes.
 import server/scenarios { anonymous, kill, start, TestClient }
 import ./sample_plans { audio_plan }
 import ./scenes {
-  with_server, open_draft, open_with_audio, trial_of, cue_sheet, draft_round, draft_with_audio,
-  hear, new_listener, open_round, sample_file, sign_up, upload, version_name, version_names,
+  cue_sheet, draft_round, draft_with_audio, hear, new_listener, open_draft, open_round,
+  open_with_audio, rate, sample_file, sign_up, trial_of, upload, version_name, version_names,
+  with_server,
 }
 import ./sheet { CuedTrial }
 import ./sounds { from_hex, Header, samples_16, wav_file }
@@ -28,7 +28,7 @@ fn files_heard(listener: TestClient, id: Str, trial: CuedTrial) -> Map<Text, Lis
   files
 }
 
-test "case 1: each code plays its own version, padded to the clip's longest" {
+test "each code plays its own version, padded to the clip's longest" {
   header = from_hex(
     "52494646 2c000000 57415645 666d7420 10000000 01000100 80bb0000 00770100 02001000"
       + "64617461 08000000"
@@ -54,7 +54,7 @@ test "case 1: each code plays its own version, padded to the clip's longest" {
   })
 }
 
-test "case 2: 24-bit and floating-point files get plain headers, and a pad byte if they need it" {
+test "24-bit and floating-point files get plain headers, and a pad byte if they need it" {
   (whole, floats) = (Header { bits: 24, rate: 44_100 }, Header { tag: 3, bits: 32, channels: 2 })
   frames = [3, 1, 2, 2]
   with_server(() => {
@@ -125,7 +125,7 @@ test "after the plan's names have moved, a code still plays the file that was up
   })
 }
 
-test "case 6: only a listener hears a trial, by its own codes, and until the closing" {
+test "only a listener hears a trial, by its own codes, and until the closing" {
   with_server(() => {
     (eve, cy) = (sign_up("eve"), sign_up("cy"))
     id = open_with_audio(eve)
@@ -162,8 +162,8 @@ test "case 6: only a listener hears a trial, by its own codes, and until the clo
   })
 }
 
-// test/old_reports.stet has this case's round from before there was audio.
-test "case 8: a round with no uploads has nothing to hear, and runs as before" {
+// test/old_reports.stet tries this on a round that was saved before there was audio.
+test "a round with no uploads has nothing to hear, but can be scored and closed" {
   with_server(() => {
     eve = sign_up("eve")
     (_, id) = (draft_with_audio(eve), open_round(eve, audio_plan))
@@ -173,7 +173,7 @@ test "case 8: a round with no uploads has nothing to hear, and runs as before" {
     expect refusal.status() == 404 and refusal.text_at("error") == "no_audio"
     expect hear(eve, id, 1, "reference").text_at("error") == "not_found"
 
-    expect scenes.rate(ann, id, cue_sheet(eve, id, "ann")[0], (_, _) => 50).status() == 200
+    expect rate(ann, id, cue_sheet(eve, id, "ann")[0], (_, _) => 50).status() == 200
     expect eve.post("/rounds/{id}/close", "").status() == 200
     expect eve.get("/rounds/{id}/report").int_at("listeners.0.screening.trials_rated") == 1
   })

@@ -1,13 +1,13 @@
-// These tests remove listeners on the real server, with a simulated network, disk and clock. The
-// numbered cases are from the ticket that added removal.
+// An engineer takes a listener off a round's panel.
 import json
 import tasks
 import server/scenarios { anonymous, kill, start, TestClient }
 import ./sample_plans { audio_plan, plan_sized }
 import ./scenes {
-  with_server, open_with_audio, cue_sheet, draft_round, draft_with_audio, hear, listener_id,
-  new_listener, open_round, rate, sample_file, sign_up, version_name,
+  cue_sheet, draft_round, draft_with_audio, enroll, hear, listener_id, new_listener, open_round,
+  open_with_audio, rate, sample_file, sign_up, version_name, with_server,
 }
+import ./sheet { CuedTrial }
 import ./sounds { samples_16 }
 
 with scenarios
@@ -43,7 +43,7 @@ fn sheets(engineer: TestClient, id: Str, listener: TestClient) -> (Text, List<Cu
   (listener.get("/listening/{id}").json_at("trials"), cue_sheet(engineer, id, listener.name))
 }
 
-fn attentive_score(version: Str, vocoder: Int) -> Int {
+fn steady_score(version: Str, vocoder: Int) -> Int {
   match version {
     "original" => 100
     "degraded" => 20
@@ -54,12 +54,11 @@ fn attentive_score(version: Str, vocoder: Int) -> Int {
 
 fn rate_all(engineer: TestClient, id: Str, listener: TestClient, vocoder: Int) {
   for trial in cue_sheet(engineer, id, listener.name) {
-    expect rate(listener, id, trial, (_, version) => attentive_score(version, vocoder)).status()
-      == 200
+    expect rate(listener, id, trial, (_, version) => steady_score(version, vocoder)).status() == 200
   }
 }
 
-test "cases 1 and 2: a removed listener loses the round, and gets a fresh deal if they come back" {
+test "a removed listener loses the round, and gets a fresh deal if they come back" {
   with_server(() => {
     eve = sign_up("eve")
     id = open_with_audio(eve)
@@ -90,7 +89,7 @@ test "cases 1 and 2: a removed listener loses the round, and gets a fresh deal i
       start([])
     }
 
-    enrolled = scenes.enroll(eve, id, "bob")
+    enrolled = enroll(eve, id, "bob")
     expect enrolled.status() == 201 and enrolled.int_at("trials_rated") == 0
     (sheet, second_deal) = (bob.get("/listening/{id}"), cue_sheet(eve, id, "bob"))
     expect sheet.int_at("trials.size") == 2
@@ -122,7 +121,7 @@ fn samples_played(clip: Str, version: Str) -> List<u8> {
   }
 }
 
-test "case 3: a removed listener isn't in the report" {
+test "a removed listener isn't in the report" {
   with_server(() => {
     eve = sign_up("eve")
     id = open_with_audio(eve)
@@ -142,7 +141,7 @@ test "case 3: a removed listener isn't in the report" {
   })
 }
 
-test "case 4: only the engineer removes a listener, and only from an open round's own panel" {
+test "only the engineer removes a listener, and only from an open round's own panel" {
   with_server(() => {
     (eve, cy) = (sign_up("eve"), sign_up("cy"))
     (id, draft, other) = (open_with_audio(eve), draft_with_audio(eve), open_round(cy))
@@ -150,7 +149,7 @@ test "case 4: only the engineer removes a listener, and only from an open round'
     (bob_id, before) = (listener_id(eve, id, "bob"), sheets(eve, id, bob))
     _ = new_listener(cy, other, "dan")
     strangers: List<Text> = [
-      scenes.enroll(cy, other, "eve").text_at("id"),
+      enroll(cy, other, "eve").text_at("id"),
       listener_id(cy, other, "dan"),
       "bob",
       bob_id[..bob_id.size - 1],
@@ -184,17 +183,17 @@ test "case 4: only the engineer removes a listener, and only from an open round'
 fn expect_one_place_freed(engineer: TestClient, id: Str, room: Size, message: Str) {
   names = List.filled_by(room + 2, at => "member{at}")
   for name in names { _ = sign_up(name) }
-  for name in names[..room] { expect scenes.enroll(engineer, id, name).status() == 201 }
-  refused = scenes.enroll(engineer, id, names[room])
+  for name in names[..room] { expect enroll(engineer, id, name).status() == 201 }
+  refused = enroll(engineer, id, names[room])
   expect refused.status() == 409 and refused.text_at("message") == message
 
   expect take_off(engineer, id, listener_id(engineer, id, names[1])).status() == 204
-  expect scenes.enroll(engineer, id, names[room]).status() == 201
-  next = scenes.enroll(engineer, id, names[room + 1])
+  expect enroll(engineer, id, names[room]).status() == 201
+  next = enroll(engineer, id, names[room + 1])
   expect next.status() == 409 and next.body == refused.body
 }
 
-test "case 5: a removal frees a place among the round's 200" {
+test "a removal frees a place among the round's 200" {
   set_time_limit(2m)
   with_server(() => {
     eve = sign_up("eve")
@@ -202,7 +201,7 @@ test "case 5: a removal frees a place among the round's 200" {
   })
 }
 
-test "case 6: a removal frees entries among the engineer's 250,000" {
+test "a removal frees entries among the engineer's 250,000" {
   set_time_limit(2m)
   plan = json.encode(plan_sized(10, 100))
   with_server(() => {
@@ -222,11 +221,7 @@ test "a listener who has rated anything can't be removed, and their ratings are 
     bob_id = listener_id(eve, id, "bob")
     for number in numbers {
       trial = cue_sheet(eve, id, "bob")[number - 1]
-      _ = rate(bob, id, trial, (_, name) => if is_attentive {
-        attentive_score(name, 70)
-      } else {
-        0
-      })
+      _ = rate(bob, id, trial, (_, name) => if is_attentive { steady_score(name, 70) } else { 0 })
     }
 
     before = sheets(eve, id, bob)
@@ -245,7 +240,7 @@ test "neither refused scores nor ratings in another round keep a listener on the
     eve = sign_up("eve")
     (id, other) = (open_round(eve), open_round(eve))
     bob = new_listener(eve, id, "bob")
-    bob_id = scenes.enroll(eve, other, "bob").text_at("id")
+    bob_id = enroll(eve, other, "bob").text_at("id")
     rate_all(eve, other, bob, 70)
     expect rate(bob, id, cue_sheet(eve, other, "bob")[0], (_, _) => 50).status() == 400
     before = sheets(eve, other, bob)
@@ -261,7 +256,7 @@ test "a listener's list of rounds goes on from a page whose rounds they've since
   with_server(() => {
     (eve, bob) = (sign_up("eve"), sign_up("bob"))
     ids = List.filled_by(3, _ => open_round(eve))
-    seats = ids.map(id => scenes.enroll(eve, id, "bob").text_at("id"))
+    seats = ids.map(id => enroll(eve, id, "bob").text_at("id"))
     next = bob.get("/listening?limit=1").text_at("next")
     for at in 0..2 { expect take_off(eve, ids[at], seats[at]).status() == 204 }
     rest = bob.get("/listening?from={next}")
@@ -273,7 +268,7 @@ test "a listener can be removed when the disk is full" {
   with_server(() => {
     (eve, bob) = (sign_up("eve"), sign_up("bob"))
     id = open_round(eve)
-    bob_id = scenes.enroll(eve, id, "bob").text_at("id")
+    bob_id = enroll(eve, id, "bob").text_at("id")
     scenarios.main_host().edit_disk(disk => disk.free_bytes = 0)
     expect eve.post("/rounds", audio_plan).status() == 507
     expect take_off(eve, id, bob_id).status() == 204
@@ -306,7 +301,7 @@ test "a removal that races with the closing shows in the report exactly if it wa
   with_server(() => {
     (eve, bob) = (sign_up("eve"), sign_up("bob"))
     id = open_round(eve)
-    bob_id = scenes.enroll(eve, id, "bob").text_at("id")
+    bob_id = enroll(eve, id, "bob").text_at("id")
     replies = simulate(only: [], () => tasks.map_index(2, at => {
       if at == 0 { take_off(eve, id, bob_id) } else { eve.post("/rounds/{id}/close", "") }
     }))
@@ -331,7 +326,7 @@ test "whatever fails, a listener is wholly there or wholly gone, and an accepted
       expect removal.end is not :status(204) and sheets(eve, id, bob) == before[1]
     } else {
       expect progress(eve, id) == [("ann", 3)]
-      expect scenes.enroll(eve, id, "bob").status() == 201
+      expect enroll(eve, id, "bob").status() == 201
     }
   })
 }
