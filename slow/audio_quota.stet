@@ -9,7 +9,7 @@ import json
 import settings
 import web
 import /src/plan { Clip, Plan }
-import /test/support/built { Made, refusal_of, sign_up, start }
+import /test/support/built { draft_round, refusal_of, sign_up, start, stop_cleanly }
 import /test/support/wav_files { frames_saved, upload, wav_of }
 
 // 128 files of this many frames have 4 GiB of samples.
@@ -42,18 +42,18 @@ fn delete(engineer: web.Client, path: Url) {
 
 fn main() {
   url = settings.url("URL") else panic("URL isn't set")
-  var server = start([exec.EnvVar { name: "STET_MEMORY", value: "128M" }])
+  var server = start(memory: "128M")
   (eve, bo) = (sign_up(url, "eve"), sign_up(url, "bo"))
-  id = eve.post_json<Made>("/rounds", plan_of(100)).id
-  others = List.filled_by(3, _ => eve.post_json<Made>("/rounds", plan_of(2)).id)
+  id = draft_round(eve, plan_of(100))
+  others = List.filled_by(3, _ => draft_round(eve, plan_of(2)))
   fill_clips(eve, id, 0, 29)
   for other in others { fill_clips(eve, other, 1, 1) }
   check_full(eve, id)
 
   _ = exec.stop(server, :kill, 0s)
-  server = start([exec.EnvVar { name: "STET_MEMORY", value: "128M" }])
+  server = start(memory: "128M")
   check_full(eve, id)
-  fill_clips(bo, bo.post_json<Made>("/rounds", plan_of(1)).id, 0, 1)
+  fill_clips(bo, draft_round(bo, plan_of(1)), 0, 1)
 
   // A replacement needs room only for what it adds.
   fill_clips(eve, id, 0, 1)
@@ -65,5 +65,5 @@ fn main() {
   fill_clips(eve, id, 29, 3)
   check_full(eve, id)
 
-  if exec.stop(server, :term, 10s) is not :exited(0) { panic("the server didn't stop cleanly") }
+  stop_cleanly(server)
 }

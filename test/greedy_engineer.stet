@@ -1,36 +1,22 @@
 // One engineer stores all that the built server lets them, and another team's round still has to
 // go on. That's tried for each thing that takes up room: plans, reports and trials.
-import exec
 import json
 import settings
 import web
 import /src/plan { max_methods }
-import ./support/built { largest_plan, Made, sign_up, start }
-
-fn open_round(engineer: web.Client, plan: Str) -> Text {
-  id = engineer.post_json<Made>("/rounds", plan).id
-  _ = engineer.post("/rounds/{id}/open", :empty)
-  id
-}
-
-fn enroll(engineer: web.Client, id: Str, name: Str) {
-  _ = engineer.post("/rounds/{id}/listeners", :json(json.object().put("name", name).finish()))
-}
+import ./support/built { enroll, largest_plan, open_round, sign_up, start, stop_cleanly }
 
 // Runs rounds until the server refuses something.
 fn hoard(engineer: web.Client, plan: Str, listeners: [Text]) {
   loop {
     id = open_round(engineer, plan)
-    for name in listeners { enroll(engineer, id, name) }
+    for name in listeners { _ = enroll(engineer, id, name) }
     _ = engineer.post("/rounds/{id}/close", :empty)
   }
 }
 
 fn try_to_fill(url: Url, what: Literal, methods: Size, listeners: Size) {
-  server = start([
-    exec.EnvVar { name: "STET_MEMORY", value: "384M" },
-    exec.EnvVar { name: "DATA", value: "data-{what}" },
-  ])
+  server = start(memory: "384M", folder: "data-{what}")
   (eve, mal) = (sign_up(url, "eve"), sign_up(url, "mal"))
   names = List.filled_by(listeners, at => "listener{at}")
   for name in names { _ = sign_up(url, name) }
@@ -41,11 +27,11 @@ fn try_to_fill(url: Url, what: Literal, methods: Size, listeners: Size) {
     Console.print("mal was stopped from adding {what}: {e}")
   }
 
-  enroll(eve, id, "mal")
+  _ = enroll(eve, id, "mal")
   _ = eve.post("/rounds/{id}/close", :empty)
   _ = open_round(eve, plan)
 
-  if exec.stop(server, :term, 10s) is not :exited(0) { panic("the server didn't stop cleanly") }
+  stop_cleanly(server)
 }
 
 fn main() {

@@ -1,26 +1,18 @@
 // Runs the largest file, and the round with the most files, through the built server. It has less
 // memory than the files that it's sent and asked for at once. slow/audio_quota.stet fills the 4
 // GiB.
-import exec
-import json { Json }
+import json
 import settings
 import tasks
 import web
 import /src/plan { max_clips, max_methods, Plan }
-import /src/sheet { CuedTrial }
-import ./support/built { largest_plan, long_name, Made, refusal_of, sign_up, start, timed }
+import ./support/built {
+  cue_sheet, draft_round, enroll, largest_plan, long_name, refusal_of, sign_up, start, stop_cleanly,
+  timed,
+}
 import ./support/wav_files { frames_saved, upload, upload_url, wav_of }
 
 const most_frames = 24_999_978
-
-data CueSheet is Json { trials: List<CuedTrial> }
-
-// Opens the round, and returns Ann's cue sheet.
-fn open_for_ann(engineer: web.Client, id: Str) -> List<CuedTrial> {
-  timed("opening", () => _ = engineer.post("/rounds/{id}/open", :empty))
-  seat = engineer.post_json<Made>("/rounds/{id}/listeners", `{"name": "ann"}`)
-  engineer.get_json<CueSheet>("/rounds/{id}/listeners/{seat.id}/cues").trials
-}
 
 fn check_heard(listener: web.Client, id: Str, number: Int, code: Str, expected: [u8]) {
   request = web.Request { max_body: 50_000_000 }
@@ -40,7 +32,7 @@ fn upload_unsized(engineer: web.Client, url: Url, file: [u8]) -> web.SendResult 
 
 fn try_largest_file(eve: web.Client, ann: web.Client) {
   plan = `{"title": "a", "methods": ["b", "c"], "clips": [{"name": "d", "material": "e"}]}`
-  id = eve.post_json<Made>("/rounds", plan).id
+  id = draft_round(eve, plan)
   largest = wav_of(most_frames, 1)
   timed("uploading the largest file three times at once", () => {
     saved = tasks.map_index(3, _ => frames_saved(upload(eve, id, "d", "original", largest)))
@@ -64,7 +56,8 @@ fn try_largest_file(eve: web.Client, ann: web.Client) {
   var padded = wav_of(most_frames, 0)
   padded[44] = 3
   padded[45] = 3
-  cues = open_for_ann(eve, id)[0].cues
+  timed("opening", () => _ = eve.post("/rounds/{id}/open", :empty))
+  cues = cue_sheet(eve, id, enroll(eve, id, "ann"))[0].cues
   timed("hearing four of them at once", () => {
     _ = tasks.map_index(4, at => {
       check_heard(
@@ -81,7 +74,7 @@ fn try_largest_file(eve: web.Client, ann: web.Client) {
 // Every clip has a length of its own, and every version a sample of its own.
 fn try_most_files(eve: web.Client, ann: web.Client) {
   plan = largest_plan(max_methods)
-  id = eve.post_json<Made>("/rounds", json.encode(plan)).id
+  id = draft_round(eve, json.encode(plan))
   versions: List<Text> = ["original", "degraded"] + plan.methods.map(name => name)
   timed("uploading 1,200 files", () => {
     _ = tasks.map_index(max_clips * versions.size, 8, at => {
@@ -99,8 +92,9 @@ fn try_most_files(eve: web.Client, ann: web.Client) {
   })
 
   timed("listing the files", () => _ = eve.get("/rounds/{id}/audio"))
+  timed("opening", () => _ = eve.post("/rounds/{id}/open", :empty))
 
-  for trial in open_for_ann(eve, id) {
+  for trial in cue_sheet(eve, id, enroll(eve, id, "ann")) {
     clip = trial.clip[..2].to_int() else panic("a name starts with its number")
     for cue in trial.cues {
       version = versions.find(cue.method else cue.role.name) else panic("no such version")
@@ -113,7 +107,7 @@ fn try_most_files(eve: web.Client, ann: web.Client) {
     eve.request("/rounds/{id}/audio", web.Request { method: "DELETE" }))
 
   // This runs while the files that were dropped leave the disk.
-  next = eve.post_json<Made>("/rounds", json.encode(plan)).id
+  next = draft_round(eve, json.encode(plan))
   timed(
     "the next upload",
     () => _ = frames_saved(upload(eve, next, long_name(0), "original", wav_of(1, 0))),
@@ -122,10 +116,10 @@ fn try_most_files(eve: web.Client, ann: web.Client) {
 
 fn main() {
   url = settings.url("URL") else panic("URL isn't set")
-  server = start([exec.EnvVar { name: "STET_MEMORY", value: "128M" }])
+  server = start(memory: "128M")
   (eve, ann) = (sign_up(url, "eve"), sign_up(url, "ann"))
   try_largest_file(eve, ann)
   try_most_files(eve, ann)
 
-  if exec.stop(server, :term, 10s) is not :exited(0) { panic("the server didn't stop cleanly") }
+  stop_cleanly(server)
 }

@@ -1,17 +1,17 @@
 // Runs the largest round that the limits allow through the built server: 10 methods, 100 clips of
 // different materials, the longest names, and 200 listeners who rate everything at the same time.
 import exec
-import json { Json }
+import json
 import settings
 import tasks
 import web
 import /src/plan { max_methods }
-import /src/sheet { Cue, CuedTrial }
-import ./support/built { largest_plan, long_name, Made, sign_up, start, timed }
+import /src/sheet { Cue }
+import ./support/built {
+  cue_sheet, enroll, largest_plan, long_name, open_round, sign_up, start, stop_cleanly, timed,
+}
 
 const listeners = 200
-
-data CueSheet is Json { trials: List<CuedTrial> }
 
 // Each method is 5 points ahead of the one before, except on the first clip, where it's 5 behind.
 // Every tenth listener can't find the original.
@@ -24,9 +24,7 @@ fn score(listener: Int, clip: Str, cue: Cue) -> Int {
 fn listen(url: Url, engineer: web.Client, id: Str, number: Int) {
   name = "listener{number}"
   listener = sign_up(url, name)
-  seat =
-    engineer.post_json<Made>("/rounds/{id}/listeners", json.object().put("name", name).finish())
-  for trial in engineer.get_json<CueSheet>("/rounds/{id}/listeners/{seat.id}/cues").trials {
+  for trial in cue_sheet(engineer, id, enroll(engineer, id, name)) {
     scores = Map.of(trial.cues, cue => (cue.code, score(number, trial.clip, cue)))
     body = json.object().put("scores", scores).finish()
     _ = listener.request("/listening/{id}/trials/{trial.number}", web.Request {
@@ -41,9 +39,9 @@ fn listen(url: Url, engineer: web.Client, id: Str, number: Int) {
 // Someone is enrolled in the last free place, and then gives it up again.
 fn enroll_by_mistake(url: Url, engineer: web.Client, id: Str) {
   _ = sign_up(url, "mistake")
-  seat = engineer.post_json<Made>("/rounds/{id}/listeners", `{"name": "mistake"}`)
+  seat = enroll(engineer, id, "mistake")
   timed("removing a listener", () => {
-    _ = engineer.request("/rounds/{id}/listeners/{seat.id}", web.Request { method: "DELETE" })
+    _ = engineer.request("/rounds/{id}/listeners/{seat}", web.Request { method: "DELETE" })
   })
 }
 
@@ -62,8 +60,7 @@ fn main() {
   url = settings.url("URL") else panic("URL isn't set")
   var server = start()
   engineer = sign_up(url, "eve")
-  id = engineer.post_json<Made>("/rounds", json.encode(largest_plan(max_methods))).id
-  _ = engineer.post("/rounds/{id}/open", :empty)
+  id = open_round(engineer, json.encode(largest_plan(max_methods)))
 
   timed("rating", () => _ = tasks.map_index(listeners - 1, 16, at => listen(url, engineer, id, at)))
   enroll_by_mistake(url, engineer, id)
@@ -77,5 +74,5 @@ fn main() {
   report = json.parse(engineer.get("/rounds/{id}/report").body)
   check_report(report.root())
 
-  if exec.stop(server, :term, 10s) is not :exited(0) { panic("the server didn't stop cleanly") }
+  stop_cleanly(server)
 }

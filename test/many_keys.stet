@@ -1,18 +1,14 @@
 // Sends the built server an idempotency key with every write. One account's keys can't fill the
 // server, and ordinary use isn't refused.
-import codec
-import exec
 import json { Json }
 import settings
 import tasks
 import web
 import /src/plan { max_methods }
 import /src/sheet { BlindTrial }
-import ./support/built { largest_plan, Made, sign_up, start, timed }
-
-fn start_small() -> exec.Child { start([exec.EnvVar { name: "STET_MEMORY", value: "384M" }]) }
-
-fn new_key() -> Text { codec.hex(Random.bytes(16)) }
+import ./support/built {
+  enroll, id_in, largest_plan, new_key, open_round, round_ids, sign_up, start, stop_cleanly, timed,
+}
 
 fn write(client: web.Client, method: Str, path: Url, key: Str?, body: Str = "") -> web.Response {
   headers: List<(Str, Str)> = if key is some(text) { [("idempotency-key", text)] } else { [] }
@@ -39,23 +35,6 @@ fn try_write(client: web.Client, method: Str, path: Url, body: Str = "") -> web.
   if response.status == 429 { return none }
   if not response.ok() { panic("{method} {path} got {response.status}") }
   response
-}
-
-fn id_in(response: web.Response) -> Text { json.decode<Made>(response.body).id }
-
-fn open_round(engineer: web.Client, plan: Str) -> Text {
-  id = id_in(must_write(engineer, "POST", "/rounds", plan))
-  _ = must_write(engineer, "POST", "/rounds/{id}/open")
-  id
-}
-
-fn enroll(engineer: web.Client, id: Str, name: Str) {
-  _ = must_write(
-    engineer,
-    "POST",
-    "/rounds/{id}/listeners",
-    json.object().put("name", name).finish(),
-  )
 }
 
 // Mal has to be stopped at just the limit that README.md gives, and can still retry a write.
@@ -94,20 +73,20 @@ fn hoard(mal: web.Client, plan: Str, has_keys: Bool) {
 }
 
 fn finish_round(url: Url, eve: web.Client, id: Str, plan: Str, newcomer: Str) {
-  enroll(eve, id, "bob")
+  _ = enroll(eve, id, "bob", has_key: true)
   _ = must_write(eve, "POST", "/rounds/{id}/close")
   _ = eve.get("/rounds/{id}/report")
-  _ = open_round(eve, plan)
+  _ = open_round(eve, plan, has_keys: true)
   _ = sign_up(url, newcomer)
 }
 
 data Sheet is Json { trials: List<BlindTrial> }
 
 fn run_largest_round(url: Url, eve: web.Client, plan: Str) {
-  id = open_round(eve, plan)
+  id = open_round(eve, plan, has_keys: true)
   listeners = tasks.map_index(200, 4, at => {
     listener = sign_up(url, "listener{at}")
-    enroll(eve, id, "listener{at}")
+    _ = enroll(eve, id, "listener{at}", has_key: true)
     listener
   })
 
@@ -121,22 +100,20 @@ fn run_largest_round(url: Url, eve: web.Client, plan: Str) {
   _ = must_write(eve, "POST", "/rounds/{id}/close")
 }
 
-data Listed is Json { rounds: List<Made> }
-
 // The reply has to be the first one, and there's no new round.
 fn check_retry(eve: web.Client, plan: Str, first: web.Response) {
-  before = eve.get_json<Listed>("/rounds")
+  before = round_ids(eve, "/rounds")
   again = write(eve, "POST", "/rounds", "retried", plan)
   if again.status != 201 or again.body != first.body { panic("a retry got {again.status}") }
-  if eve.get_json<Listed>("/rounds") != before { panic("a retry made another round") }
+  if round_ids(eve, "/rounds") != before { panic("a retry made another round") }
 }
 
 fn main() {
   url = settings.url("URL") else panic("URL isn't set")
-  var server = start_small()
+  var server = start(memory: "384M")
   (eve, mal, _) = (sign_up(url, "eve"), sign_up(url, "mal"), sign_up(url, "bob"))
   plan = json.encode(largest_plan(max_methods))
-  rounds = [open_round(eve, plan), open_round(eve, plan)]
+  rounds = List.filled_by(2, _ => open_round(eve, plan, has_keys: true))
 
   timed("mal's drafts", () => churn_drafts(mal, plan))
   for has_keys in [true, false] { hoard(mal, plan, has_keys) }
@@ -145,10 +122,10 @@ fn main() {
   first = write(eve, "POST", "/rounds", "retried", plan)
   check_retry(eve, plan, first)
 
-  if exec.stop(server, :term, 30s) is not :exited(0) { panic("the server didn't stop cleanly") }
-  server = start_small()
+  stop_cleanly(server, 30s)
+  server = start(memory: "384M")
   finish_round(url, eve, rounds[1], plan, "dee")
   check_retry(eve, plan, first)
 
-  if exec.stop(server, :term, 30s) is not :exited(0) { panic("the server didn't stop cleanly") }
+  stop_cleanly(server, 30s)
 }

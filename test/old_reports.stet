@@ -4,16 +4,15 @@
 // Eve has two rounds with the same scores, and closed only the first. In each, nine listeners rated
 // ten clips with leads of 8 to 16, and a tenth rated one with a lead of -100. It's also from before
 // rounds had audio, and before a listener could be removed.
-import exec
 import io
-import json { Json }
+import json
 import settings
 import web
-import ./support/built { log_in, Made, refusal_of, sign_up, start }
+import ./support/built {
+  enroll, log_in, open_round, refusal_of, round_ids, sign_up, start, stop_cleanly,
+}
 
 const old_data = embed "data_before_weights/"
-
-data Listed is Json { rounds: List<Made> }
 
 fn check_report(engineer: web.Client, id: Str, best: Str, overall: Str) {
   report = json.parse(engineer.get("/rounds/{id}/report").body)
@@ -43,20 +42,17 @@ fn check_listening(url: Url, engineer: web.Client, id: Str) {
 fn check_removal(url: Url, engineer: web.Client, id: Str) {
   bob = sign_up(url, "bob")
   plan = json.parse(engineer.get("/rounds/{id}").body).at("plan").json()
-  second = engineer.post_json<Made>("/rounds", plan).id
-  _ = engineer.post("/rounds/{second}/open", :empty)
-  seat = engineer.post_json<Made>("/rounds/{id}/listeners", `{"name": "bob"}`)
-  _ = engineer.post("/rounds/{second}/listeners", :json(`{"name": "bob"}`))
+  second = open_round(engineer, plan)
+  seat = enroll(engineer, id, "bob")
+  _ = enroll(engineer, second, "bob")
   sheet = bob.get("/listening/{second}").body
 
   removal = web.Request { method: "DELETE" }
-  if engineer.request("/rounds/{id}/listeners/{seat.id}", removal).status != 204 {
+  if engineer.request("/rounds/{id}/listeners/{seat}", removal).status != 204 {
     panic("bob wasn't removed")
   }
 
-  if bob.get_json<Listed>("/listening").rounds.map(round => round.id) != [second] {
-    panic("bob is in the wrong rounds")
-  }
+  if round_ids(bob, "/listening") != [second] { panic("bob is in the wrong rounds") }
 
   if bob.get("/listening/{second}").body != sheet { panic("bob's other trials have changed") }
   codes = json.parse(sheet).at("trials").item(0).at("codes").decode<List<Text>>()
@@ -76,23 +72,23 @@ fn main() {
   for (name, contents) in old_data { io.save("data/{name}", contents) }
   server = start()
   eve = log_in(url, "eve")
-  [closed, open] = eve.get_json<Listed>("/rounds").rounds else panic("a round is missing")
-  check_listening(url, eve, open.id)
-  check_removal(url, eve, open.id)
-  _ = eve.post("/rounds/{open.id}/close", :empty)
+  [closed, open] = round_ids(eve, "/rounds") else panic("a round is missing")
+  check_listening(url, eve, open)
+  check_removal(url, eve, open)
+  _ = eve.post("/rounds/{open}/close", :empty)
 
   check_report(
     eve,
-    closed.id,
+    closed,
     "null",
     `{"listeners":10,"mean":0.80,"range":{"low":-24.61,"high":26.21},"verdict":"undecided"}`,
   )
   check_report(
     eve,
-    open.id,
+    open,
     `"A"`,
     `{"listeners":10,"mean":10.77,"range":{"low":7.21,"high":14.33},"verdict":"first_better"}`,
   )
 
-  if exec.stop(server, :term, 10s) is not :exited(0) { panic("the server didn't stop cleanly") }
+  stop_cleanly(server)
 }
