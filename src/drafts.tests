@@ -1,8 +1,8 @@
 // An engineer makes a plan, and may replace or delete it until the round opens.
 import tasks
 import server/scenarios { anonymous }
-import ./sample_plans { sample_plan }
-import ./scenes { draft_round, sign_up, with_server }
+import ./sample_plans { audio_plan, plan_with_names, sample_plan }
+import ./scenes { draft_round, open_round, refusal_of, sign_up, with_server }
 
 with scenarios
 
@@ -40,6 +40,28 @@ test "a plan that can't be run is refused" {
     }
 
     expect eve.post("/rounds", `{"title":"a","methods":["a","b"],"clips":[]}`).status() == 400
+  })
+}
+
+test "a repeated name is refused with its field, methods first, and before the round's status" {
+  (methods, field): (List<Text>, Text) =
+    each((["vocoder", "wsola"], "clips"), (["wsola", "WSOLA"], "methods"))
+  plan = plan_with_names(methods, ["aria", "Aria"])
+  with_server(() => {
+    eve = sign_up("eve")
+    id = open_round(eve, audio_plan)
+    for reply in [eve.post("/rounds", plan), eve.put("/rounds/{id}", plan)] {
+      expect refusal_of(reply) == (400, "repeated_name") and reply.text_at("field") == field
+    }
+  })
+}
+
+test "a title may have 80 characters, however many bytes they take" {
+  with_server(() => {
+    eve = sign_up("eve")
+    expect eve.post("/rounds", audio_plan.replace("Stretch", "🥁".repeat(80))).status() == 201
+    refusal = eve.post("/rounds", audio_plan.replace("Stretch", "🥁".repeat(81)))
+    expect refusal.status() == 400 and refusal.text_at("field") == "title"
   })
 }
 

@@ -1,5 +1,5 @@
 // Audio follows its names into a new plan, and leaves the disk when it's dropped.
-import server/scenarios { becomes_true, count_files_containing }
+import server/scenarios { becomes_true, count_files_containing, main_host }
 import ./sample_plans { audio_plan, plan_with_names }
 import ./scenes {
   audio_files, draft_round, draft_with_audio, frames, sample_file, samples_heard, sign_up, upload,
@@ -139,5 +139,16 @@ test "whatever its query's parameters are, a request to delete the audio drops n
     _ = upload(eve, id, "snare", "original", sample_file("snare", "original"))
     refusal = eve.delete("/rounds/{id}/audio?{parameters.join("&")}")
     expect frames(eve, id)[0] == 3 and refusal.text_at("error") == "unexpected_query"
+  })
+}
+
+test "audio can be deleted when the disk is full, and then leaves it" {
+  with_server(() => {
+    eve = sign_up("eve")
+    id = draft_with_audio(eve)
+    main_host().edit_disk(disk => disk.free_bytes = 0)
+    expect eve.post("/rounds", audio_plan).status() == 507 and audio_files().size == 8
+    expect eve.delete("/rounds/{id}/audio").status() == 204
+    expect becomes_true(1m, () => audio_files().is_empty())
   })
 }

@@ -1,25 +1,19 @@
 // An engineer takes a listener off a round's panel.
 import json
 import tasks
-import server/scenarios { anonymous, kill, start, TestClient }
+import server/scenarios { anonymous, kill, Reply, start, TestClient }
 import ./sample_plans { audio_plan, plan_sized }
 import ./scenes {
   cue_sheet, draft_round, draft_with_audio, enroll, hear, listener_id, new_listener, open_round,
-  open_with_audio, rate, sample_file, sign_up, version_name, with_server,
+  open_with_audio, rate, refusal_of, sample_file, sign_up, version_name, with_server,
 }
 import ./sheet { CuedTrial }
 import ./sounds { samples_16 }
 
 with scenarios
 
-fn take_off(caller: TestClient, id: Str, member_id: Str) -> scenarios.Reply {
+fn take_off(caller: TestClient, id: Str, member_id: Str) -> Reply {
   caller.delete("/rounds/{id}/listeners/{member_id}")
-}
-
-// Returns the status and the code of a refusal, which has to have a message too.
-fn refusal(reply: scenarios.Reply) -> (Int, Text) {
-  expect not reply.text_at("message").is_empty()
-  (reply.status(), reply.text_at("error"))
 }
 
 // Returns each listener's name, and how many trials they've rated.
@@ -82,7 +76,7 @@ test "a removed listener loses the round, and gets a fresh deal if they come bac
         eve.get("/rounds/{id}/listeners/{bob_id}/cues"),
         take_off(eve, id, bob_id),
       ] {
-        expect refusal(reply) == (404, "not_found")
+        expect refusal_of(reply) == (404, "not_found")
       }
 
       kill()
@@ -101,7 +95,7 @@ test "a removed listener loses the round, and gets a fresh deal if they come bac
       }
     }
 
-    expect refusal(rate(bob, id, first_deal[0], (_, _) => 50)) == (400, "wrong_codes")
+    expect refusal_of(rate(bob, id, first_deal[0], (_, _) => 50)) == (400, "wrong_codes")
     for trial in second_deal {
       for cue in trial.cues {
         expect hear(bob, id, trial.number, cue.code).bytes()[44..]
@@ -156,23 +150,23 @@ test "only the engineer removes a listener, and only from an open round's own pa
       "x".repeat(4_000),  // Any address over 4,096 bytes gets 414 before it reaches a route.
     ]
     for member_id in strangers {
-      expect refusal(take_off(eve, id, member_id)) == (404, "not_found")
+      expect refusal_of(take_off(eve, id, member_id)) == (404, "not_found")
     }
 
     expect take_off(anonymous(), id, bob_id).status() == 401
     for caller in [ann, bob, cy] {
       for round in [id, draft] {
-        expect refusal(take_off(caller, round, bob_id)) == (404, "not_found")
+        expect refusal_of(take_off(caller, round, bob_id)) == (404, "not_found")
       }
     }
 
     expect eve.post("/rounds/{id}/close", "").status() == 200
     for member_id in strangers + [bob_id] {
-      expect refusal(take_off(eve, draft, member_id)) == (409, "round_is_draft")
-      expect refusal(take_off(eve, id, member_id)) == (409, "round_is_closed")
+      expect refusal_of(take_off(eve, draft, member_id)) == (409, "round_is_draft")
+      expect refusal_of(take_off(eve, id, member_id)) == (409, "round_is_closed")
     }
 
-    expect refusal(take_off(bob, id, bob_id)) == (404, "not_found")
+    expect refusal_of(take_off(bob, id, bob_id)) == (404, "not_found")
     expect reported(eve, id) == [("ann", 0), ("bob", 0)]
     expect sheets(eve, id, bob) == before
     expect progress(cy, other) == [("eve", 0), ("dan", 0)]
@@ -225,12 +219,12 @@ test "a listener who has rated anything can't be removed, and their ratings are 
     }
 
     before = sheets(eve, id, bob)
-    expect refusal(take_off(eve, id, bob_id)) == (409, "listener_has_rated")
-    expect refusal(take_off(bob, id, bob_id)) == (404, "not_found")
+    expect refusal_of(take_off(eve, id, bob_id)) == (409, "listener_has_rated")
+    expect refusal_of(take_off(bob, id, bob_id)) == (404, "not_found")
     expect sheets(eve, id, bob) == before
 
     expect eve.post("/rounds/{id}/close", "").status() == 200
-    expect refusal(take_off(eve, id, bob_id)) == (409, "round_is_closed")
+    expect refusal_of(take_off(eve, id, bob_id)) == (409, "round_is_closed")
     expect reported(eve, id) == [("bob", numbers.size)]
   })
 }
@@ -291,7 +285,7 @@ test "of a listener's first scores and their removal, sent at once, just one is 
     if replies[0].status() == 204 {
       expect replies[1].status() == 404 and reported(eve, id).is_empty()
     } else {
-      expect refusal(replies[0]) == (409, "listener_has_rated")
+      expect refusal_of(replies[0]) == (409, "listener_has_rated")
       expect replies[1].status() == 200 and reported(eve, id) == [("bob", 1)]
     }
   })

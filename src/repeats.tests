@@ -3,8 +3,10 @@ import json
 import tasks
 import server/scenarios { anonymous, Call, kill, Reply, start, stored_rows, TestClient }
 import ./plan { Clip, max_clips, max_methods, Name, Plan }
-import ./sample_plans { sample_plan }
-import ./scenes { audio_path, cue_sheet, draft_round, sample_file, sign_up, with_server }
+import ./sample_plans { audio_plan, sample_plan }
+import ./scenes {
+  audio_path, cue_sheet, draft_round, open_draft, refusal_of, sample_file, sign_up, with_server,
+}
 
 with scenarios
 
@@ -122,6 +124,39 @@ test "a repeat gets its first reply and changes nothing, whatever has happened s
     }
 
     expect not rows.is_empty() and own_rows() == rows
+  })
+}
+
+test "a key stands for one request by one account, even once its draft has been deleted" {
+  with_server(() => {
+    (eve, ann) = (sign_up("eve"), sign_up("ann"))
+    keyed = eve.with_header("idempotency-key", "k")
+    first = keyed.post("/rounds", audio_plan)
+    expect first.status() == 201
+    id = first.text_at("id")
+
+    retitled = audio_plan.replace("Stretch", "Squeeze")
+    expect refusal_of(keyed.post("/rounds", retitled)) == (409, "key_reused")
+    expect eve.get("/rounds").int_at("rounds.size") == 1
+
+    anns = ann.with_header("idempotency-key", "k").post("/rounds", audio_plan)
+    expect anns.status() == 201 and anns.text_at("id") != id
+
+    expect eve.delete("/rounds/{id}").status() == 204
+    again = keyed.post("/rounds", audio_plan)
+    expect again.status() == 201 and again.body == first.body
+    expect eve.get("/rounds/{id}").status() == 404
+  })
+}
+
+test "a refused write doesn't use up its key" {
+  with_server(() => {
+    eve = sign_up("eve")
+    (id, keyed) = (draft_round(eve, audio_plan), eve.with_header("idempotency-key", "c"))
+    expect refusal_of(keyed.post("/rounds/{id}/close", "")) == (409, "round_is_draft")
+
+    expect keyed.post("/rounds/{open_draft(eve, id)}/close", "").status() == 200
+    expect eve.get("/rounds/{id}").text_at("status") == "closed"
   })
 }
 

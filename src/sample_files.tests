@@ -7,8 +7,8 @@ import server/scenarios {
 import ./sample_plans { audio_plan, one_clip_plan }
 import ./scenes {
   audio_files, cue_sheet, draft_round, draft_with_files, enroll, Files, files_under, hear,
-  new_listener, open_draft, rate, sign_up, trial_of, upload, version_name, version_names,
-  with_server,
+  new_listener, open_draft, put_scores, rate, refusal_of, sign_up, trial_of, upload, version_name,
+  version_names, with_server,
 }
 import ./sounds { wav_file }
 
@@ -161,6 +161,36 @@ test "none of a clip plays while one of its files is missing or has the wrong le
 
     write_file(path, whole)
     expect_to_play(eve, ann, id, "snare")
+  })
+}
+
+test "any other refusal comes before a damaged clip's, and its scores and deletion still work" {
+  with_server(() => {
+    (eve, bob) = (sign_up("eve"), sign_up("bob"))
+    id = open_draft(eve, draft_with_files(eve, marked_file))
+    ann = new_listener(eve, id, "ann")
+    snare = trial_of(eve, id, "ann", "snare")
+    scores = Map.of_pairs(List.filled_by(4, at => (snare.cues[at].code, 10 * (at + 1))))
+    expect put_scores(ann, id, snare.number, scores).status() == 200
+    remove_file(path_with(samples_of(id, "snare", "original")))
+
+    expect hear(ann, id, snare.number, "reference").status() == 503
+    expect hear(ann, id, snare.number, "ABCD2345").status() == 404
+    expect hear(bob, id, snare.number, "reference").status() == 404
+
+    expect eve.post("/rounds/{id}/close", "").status() == 200
+    for number in [snare.number, 3] {
+      expect refusal_of(hear(ann, id, number, "reference")) == (409, "round_is_closed")
+    }
+
+    expect refusal_of(put_scores(ann, id, 1, Map())) == (409, "round_is_closed")
+    expect put_scores(ann, id, 3, Map()).status() == 404
+    sheet = ann.get("/listening/{id}")
+    expect sheet.json_at("trials.{snare.number - 1}.scores") == "[10,20,30,40]"
+
+    expect audio_files().size == 7
+    expect eve.delete("/rounds/{id}/audio").status() == 204
+    expect becomes_true(1m, () => audio_files().is_empty())
   })
 }
 

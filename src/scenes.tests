@@ -166,3 +166,9 @@ pub fn samples_heard(engineer: TestClient, id: Str, clip: Str, version: Str) -> 
 
   panic("no such version")
 }
+
+// Returns the status and the code of a refusal, which has to have a message too.
+pub fn refusal_of(reply: Reply) -> (Int, Text) {
+  expect not reply.text_at("message").is_empty()
+  (reply.status(), reply.text_at("error"))
+}
