@@ -6,7 +6,7 @@ import ./trial { Rating }
 
 // Whether `saved` is the analysis of this round's plan and of all of its listeners' scores.
 spec fn State.is_report_of(self, round_id: Str, saved: Private<Report>) -> Bool {
-  reader = private_rows.read_as(saved.owner)
+  reader = reader_for(saved)
   stored = @rounds.row(round_id) else return false
   round = stored.read(reader) else return false
   any submissions: List<Submission> {

@@ -19,7 +19,7 @@ import ./sample_files
 import ./secrecy
 import ./state { database }
 
-// These are the only functions that can look inside a saved row.
+// Apart from the audio's index, these are the only functions that can look inside a saved row.
 claim never uses private_rows.read_as except [access.engineer, access.listener, state.State.rules]
 
 // So a listener learns of a round only through these, which secrecy.stet has a proof for.
