@@ -3,12 +3,14 @@ import error
 import json { Json }
 import unicode
 import server/http { Later, Request, Response, SignedIn }
-import server/private_rows { Private }
+import server/private_rows
 import server/rules
+import server/saved_state { Tx }
 import server/verbs { Verbs }
 import ./access
 import ./plan { Plan }
 import ./recordings { ClipAudio, Recording }
+import ./round_audio
 import ./sample_files
 import ./sheet { Role }
 import ./state { database, Round, State }
@@ -67,11 +69,9 @@ fn delete(caller: SignedIn<Text>, request: Request, id: Str) -> Response {
   has_query = request.target().cut('?').1 is some(query) and not query.is_empty()
   database.write(request, caller, (state, tx) => {
     engineer = access.engineer(state, tx.user_id, id)
-    if engineer.round.status != :closed { engineer.round.status.must_be(:draft) }
+    engineer.round.status.must_not_be(:open)
     if has_query { fail unexpected_query() }
-    was = engineer.audio(state)
-    state.drop_audio(id)
-    sample_files.release(state, edit tx, was)
+    round_audio.drop_all(edit state, edit tx, engineer)
     tx.allow_when_full()  // It's how a full disk gets room again.
     http.empty(204)
   })
@@ -126,11 +126,7 @@ fn receive(
     () => body.next(() => out.next_chunk(request)),
     file => {
       database.change(rules.caller(caller), (state, tx) => {
-        engineer = access.engineer(state, tx.user_id, id)
-        was = engineer.clip_audio(state, place_for(engineer.round, name).0)
-        reply = save(edit state, tx.user_id, id, name, Recording { shape, file })
-        sample_files.release(state, edit tx, [was])
-        reply
+        save(edit state, edit tx, id, name, Recording { shape, file })
       })
     },
   )
@@ -143,15 +139,9 @@ fn place_for(round: Round, name: VersionName?) -> (Size, Version) {
   name?.find_in(round.plan) else fail unknown_version()
 }
 
-fn save(
-  edit state: State,
-  user_id: Str,
-  id: Str,
-  name: VersionName?,
-  take new: Recording,
-) -> Entry {
+fn save(edit state: State, edit tx: Tx, id: Str, name: VersionName?, take new: Recording) -> Entry {
   // It's stored under the clip and the version that were named, and every other one is left alone.
-  spec reader = private_rows.read_as(user_id)
+  spec reader = private_rows.read_as(old tx.user_id)
   claim if succeeds {
     name is some(named)
       and state.rounds.row(id)?.read(reader) is some(round)
@@ -162,10 +152,13 @@ fn save(
       and saved.only_adds((old state).audio.row((id, clip))?.read(reader), version, old new)
   }
 
-  engineer = access.engineer(state, user_id, id)
+  engineer = access.engineer(state, tx.user_id, id)
   (clip, version) = place_for(engineer.round, name)
   var audio = engineer.clip_audio(state, clip)
   audio.set(version, new)
-  state.audio.put((id, clip), Private(user_id, audio))
+
+  // This step makes the proof much quicker.
+  prove audio.only_adds(state.audio.row((id, clip))?.read(reader), version, old new)
+  round_audio.replace_clip(edit state, edit tx, engineer, clip, audio)
   entry(engineer.round.plan, clip, version, audio)
 }

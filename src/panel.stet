@@ -97,7 +97,7 @@ pub fn only_listener_is_removed(edit state: State, user_id: Str, id: Str, listen
   claim if succeeds {
     state.seats.row((id, listener_id)) is none
       and state.seats.differs_only_at((old state).seats, (id, listener_id))
-      and identical(state, State { ..old state, seats: state.seats, trials: state.trials })
+      and state.differs_only_in_seats_and_trials(old state)
       and every key: TrialKey {
         if key.0 == id and key.1 == listener_id {
           state.trials.row(key) is none

@@ -7,9 +7,8 @@ import server/verbs { Verbs }
 import ./access
 import ./paging { PageWanted, RoundList, RoundSummary }
 import ./plan { Plan }
-import ./recordings { ClipAudio }
 import ./report { Report }
-import ./sample_files
+import ./round_audio
 import ./state { database, Round, Status }
 
 pub fn add_routes(edit router: http.Router<Text>) {
@@ -87,16 +86,7 @@ fn replace_plan(caller: SignedIn<Text>, request: Request, id: Str, plan: Plan) -
   reply = database.write(request, caller, (state, tx) => {
     engineer = access.engineer(state, tx.user_id, id)
     engineer.round.status.must_be(:draft)
-    if state.has_audio(id) {
-      was = engineer.audio(state)
-      state.drop_audio(id)
-      for clip, audio in recordings.follow_names(was, engineer.round.plan, plan) {
-        if not audio.is_blank() { state.audio.put((id, clip), Private(tx.user_id, audio)) }
-      }
-
-      sample_files.release(state, edit tx, was)
-    }
-
+    round_audio.follow_plan(edit state, edit tx, engineer, plan)
     state.rounds.put(id, Private(tx.user_id, Round { plan }))
     http.json_of(200, Receipt { id })
   })
@@ -108,9 +98,7 @@ fn delete(caller: SignedIn<Text>, request: Request, id: Str) -> Response {
   database.write(request, caller, (state, tx) => {
     engineer = access.engineer(state, tx.user_id, id)
     engineer.round.status.must_be(:draft)
-    was = engineer.audio(state)
-    state.drop_audio(id)
-    sample_files.release(state, edit tx, was)
+    round_audio.drop_all(edit state, edit tx, engineer)
     state.rounds.remove(id)
     http.empty(204)
   })
@@ -121,7 +109,7 @@ fn open(caller: SignedIn<Text>, request: Request, id: Str) -> Response {
     engineer = access.engineer(state, tx.user_id, id)
     draft = engineer.round
     draft.status.must_be(:draft)
-    if state.has_audio(id) and audio_refusal(draft.plan, engineer.audio(state)) is some(refusal) {
+    if round_audio.refusal_to_open(state, engineer) is some(refusal) {
       return http.json(409, json.encode(refusal))
     }
 
@@ -131,22 +119,6 @@ fn open(caller: SignedIn<Text>, request: Request, id: Str) -> Response {
   })
 
   in_full(reply, () => Round { plan: fixed_plan(caller.id, id), status: :open })
-}
-
-// It has the form of any other refusal, but isn't an Error, whose message can't hold a clip's name.
-data Refusal is Json { error: Text, message: Text }
-
-fn audio_refusal(plan: Plan, audio: [ClipAudio]) -> Refusal? {
-  claim (result is none) == every clip in audio { clip.is_complete() and clip.has_one_format() }
-
-  if audio.find_where(clip => not clip.is_complete()) is some(at) {
-    message = "a version of {plan.clips[at].name} has no audio"
-    return Refusal { error: "audio_missing", message }
-  }
-
-  at = try audio.find_where(clip => not clip.has_one_format())
-  message = "the versions of {plan.clips[at].name} differ in rate, channels or bits"
-  Refusal { error: "audio_mismatch", message }
 }
 
 // The report is made in the same change that closes the round, so it has every score that was

@@ -17,8 +17,17 @@ pub data Round { plan: Plan, status: Status = :draft }
 pub fn Status.must_be(self, wanted: Status) {
   claim succeeds == (self == wanted)
 
-  if self == wanted { return }
-  fail match self {
+  if self != wanted { fail @refusal() }
+}
+
+pub fn Status.must_not_be(self, unwanted: Status) {
+  claim succeeds == (self != unwanted)
+
+  if self == unwanted { fail @refusal() }
+}
+
+fn Status.refusal(self) -> error.Error {
+  match self {
     :draft => error.conflict("the round hasn't opened", code: "round_is_draft")
     :open => error.conflict("the round is open", code: "round_is_open")
     :closed => error.conflict("the round has closed", code: "round_is_closed")
@@ -64,7 +73,8 @@ pub type State {
   pub reports: store.Table<Text, Private<Report>> = store.Table(),
 
   // A clip has a row only while it has some audio.
-  pub audio: store.Table<ClipKey, Private<ClipAudio>, store.InMemory, AudioIndexes> = store.Table(),
+  pub readonly audio: store.Table<ClipKey, Private<ClipAudio>, store.InMemory, AudioIndexes> =
+    store.Table(),
 }
 
 pub State is store.Tables
@@ -100,8 +110,17 @@ pub fn contents<T: Copy>(row: Private<T>, reader: Reader) -> T {
   row.read(reader) else panic("a row is read as its owner")
 }
 
+pub spec fn State.differs_only_in_seats_and_trials(self, other: State) -> Bool {
+  identical(self, State { ..other, seats: @seats, trials: @trials })
+}
+
 pub fn State.has_audio(self, round_id: Str) -> Bool { @audio.count_under(round_id) > 0 }
 
 pub fn State.uses_file(self, name: Str) -> Bool { @audio.count_by(it => it.file, name) > 0 }
+
+// Neither of these removes a file from the disk, so package.stet keeps them for round_audio.stet.
+pub fn State.put_audio(edit self, key: ClipKey, take row: Private<ClipAudio>) {
+  @audio.put(key, row)
+}
 
 pub fn State.drop_audio(edit self, round_id: Str) { _ = @audio.remove_range(:under(round_id)) }

@@ -297,7 +297,7 @@ fn whole_clip(frames: Frames = 1) -> ClipAudio {
   }
 }
 
-fn State.put_audio(edit self, take audio: ClipAudio, clip: Int = 0, owner: Str = "eve") {
+fn State.put_clip(edit self, take audio: ClipAudio, clip: Int = 0, owner: Str = "eve") {
   @audio.put(("r", clip), Private(owner, audio))
 }
 
@@ -305,12 +305,12 @@ test "only its engineer changes a round's audio, in a draft, or drops it after t
   (status, user_id) = (each(Status.all), each("eve", "ann"))
   var before = with_listener(status)
   may_upload = user_id == "eve" and status == :draft
-  expect is_allowed(before, user_id, state => state.put_audio(whole_clip())) == may_upload
-  expect not is_allowed(before, user_id, state => state.put_audio(whole_clip(), owner: "ann"))
-  expect not is_allowed(State {}, user_id, state => state.put_audio(whole_clip()))
+  expect is_allowed(before, user_id, state => state.put_clip(whole_clip())) == may_upload
+  expect not is_allowed(before, user_id, state => state.put_clip(whole_clip(), owner: "ann"))
+  expect not is_allowed(State {}, user_id, state => state.put_clip(whole_clip()))
 
-  before.put_audio(whole_clip())
-  expect is_allowed(before, user_id, state => state.put_audio(whole_clip(2))) == may_upload
+  before.put_clip(whole_clip())
+  expect is_allowed(before, user_id, state => state.put_clip(whole_clip(2))) == may_upload
   expect is_allowed(before, user_id, state => state.audio.remove(("r", 0)))
     == (user_id == "eve" and status != :open)
 }
@@ -318,12 +318,12 @@ test "only its engineer changes a round's audio, in a draft, or drops it after t
 test "audio is kept only for the versions in its round's plan" {
   broken = "audio is kept only for the versions in its round's plan"
   var draft = with_round(:draft)
-  expect broken_rule(draft, "eve", state => state.put_audio(whole_clip(), each(-1, 1))) == broken
+  expect broken_rule(draft, "eve", state => state.put_clip(whole_clip(), each(-1, 1))) == broken
   for audio in [ClipAudio.empty(small_plan()), ClipAudio { ..whole_clip(), methods: [none] }] {
-    expect broken_rule(draft, "eve", state => state.put_audio(audio)) == broken
+    expect broken_rule(draft, "eve", state => state.put_clip(audio)) == broken
   }
 
-  draft.put_audio(whole_clip())
+  draft.put_clip(whole_clip())
   expect broken_rule(draft, "eve", state => state.put_draft("r", plan_sized(3, 1))) == broken
   expect broken_rule(draft, "eve", state => state.rounds.remove("r")) == broken
   expect is_allowed(draft, "eve", state => {
@@ -339,11 +339,11 @@ test "a round opens with all of its audio or none, in one format for each clip" 
   expect is_allowed(draft, "eve", state => state.move_round(:open, plan))
 
   broken = "a round opens with all of its audio or none, in one format for each clip"
-  draft.put_audio(whole_clip())
+  draft.put_clip(whole_clip())
   expect broken_rule(draft, "eve", state => state.move_round(:open, plan)) == broken
 
   odd: Recording? = each(none, some(recording(rate: 44_100)))
-  draft.put_audio(
+  draft.put_clip(
     each(
       ClipAudio { ..whole_clip(), original: odd },
       ClipAudio { ..whole_clip(), degraded: odd },
@@ -353,7 +353,7 @@ test "a round opens with all of its audio or none, in one format for each clip" 
   )
   expect broken_rule(draft, "eve", state => state.move_round(:open, plan)) == broken
 
-  draft.put_audio(ClipAudio { ..whole_clip(), degraded: recording(frames: 2) }, clip: 1)
+  draft.put_clip(ClipAudio { ..whole_clip(), degraded: recording(frames: 2) }, clip: 1)
   expect is_allowed(draft, "eve", state => state.move_round(:open, plan))
 }
 
@@ -367,12 +367,12 @@ test "an engineer has at most 4 GiB of audio, in all of their rounds" {
 
   full = whole_clip(1 << 24)
   over = ClipAudio { ..full, degraded: recording((1 << 24) + 1) }
-  expect is_allowed(before, "eve", state => state.put_audio(full))
-  expect broken_rule(before, "eve", state => state.put_audio(over))
+  expect is_allowed(before, "eve", state => state.put_clip(full))
+  expect broken_rule(before, "eve", state => state.put_clip(over))
     == "Your audio takes up too much room."
 
-  before.put_audio(full)
+  before.put_clip(full)
   replaced = ClipAudio { ..full, degraded: recording(1 << 24, rate: 44_100) }
-  expect is_allowed(before, "eve", state => state.put_audio(replaced))
+  expect is_allowed(before, "eve", state => state.put_clip(replaced))
   expect is_allowed(before, "bo", state => state.audio.put(("t", 0), Private("bo", full)))
 }
