@@ -1,15 +1,16 @@
 // The engineer's routes for a round, from its plan to its report.
 import error
-import json { Json }
-import server/http { Created, Reply, Request, Response, SignedIn }
+import json
+import server/http { Request, Response, SignedIn }
 import server/private_rows { Private }
 import server/verbs { Verbs }
 import ./access
 import ./paging { PageWanted, RoundList, RoundSummary }
 import ./plan { Plan }
+import ./receipts { reply_for, RoundReply }
 import ./report { Report }
 import ./round_audio
-import ./state { database, Round, Status }
+import ./state { database, Round }
 
 pub fn add_routes(edit router: http.Router<Text>) {
   router.write("POST /rounds", create)
@@ -24,30 +25,6 @@ pub fn add_routes(edit router: http.Router<Text>) {
   router.with(http.Options { cpu: 1s }, group => group.write("POST /rounds/:id/close", close))
 }
 
-data RoundReply is Json { id: Text, status: Status, plan: Plan }
-
-fn reply_for(id: Str, round: Round) -> RoundReply {
-  RoundReply { id, status: round.status, plan: round.plan }
-}
-
-// A change's reply is stored for a day under any idempotency key, and a plan is too large for that.
-// So a change replies with just this, and `in_full` makes the real reply, for a repeat too.
-data Receipt is Json { id: Text }
-
-// `round` returns the round as the change left it, and isn't called for a refusal.
-fn in_full(reply: Response, round: fn() -> Round fails error.Error) -> Response {
-  if reply.status >= 400 { return reply }
-  body = reply.bytes() else panic("a receipt has no secret")
-  receipt = json.decode<Receipt>(body) catch _ { panic("a change replies with a receipt") }
-  full = http.json_of(reply.status, reply_for(receipt.id, round()))
-  if reply.is_repeat { full.as_repeat() } else { full }
-}
-
-// A round that has opened is never removed, and its plan never changes.
-fn fixed_plan(user_id: Str, id: Str) -> Plan {
-  access.engineer(database.state(), user_id, id).round.plan
-}
-
 fn refuse_repeated_names(plan: Plan) {
   if plan.field_with_repeat() is some(field) {
     fail error.with_field(error.bad_request("a name is used twice", code: "repeated_name"), field)
@@ -56,13 +33,11 @@ fn refuse_repeated_names(plan: Plan) {
 
 fn create(caller: SignedIn<Text>, request: Request, plan: Plan) -> Response {
   refuse_repeated_names(plan)
-  reply = database.write(request, caller, (state, tx) => {
+  receipts.write_draft(request, caller, plan, (state, tx, draft) => {
     id = tx.new_id()
-    state.rounds.insert(id, Private(tx.user_id, Round { plan }))
-    Created(Receipt { id }).respond()
+    state.rounds.insert(id, Private(tx.user_id, draft))
+    :created(id)
   })
-
-  in_full(reply, () => Round { plan })
 }
 
 fn list(caller: SignedIn<Text>, request: Request, wanted: PageWanted) -> RoundList {
@@ -83,15 +58,13 @@ fn show(caller: SignedIn<Text>, request: Request, id: Str) -> RoundReply {
 
 fn replace_plan(caller: SignedIn<Text>, request: Request, id: Str, plan: Plan) -> Response {
   refuse_repeated_names(plan)
-  reply = database.write(request, caller, (state, tx) => {
+  receipts.write_draft(request, caller, plan, (state, tx, draft) => {
     engineer = access.engineer(state, tx.user_id, id)
     engineer.round.status.must_be(:draft)
-    round_audio.follow_plan(edit state, edit tx, engineer, plan)
-    state.rounds.put(id, Private(tx.user_id, Round { plan }))
-    http.json_of(200, Receipt { id })
+    round_audio.follow_plan(edit state, edit tx, engineer, draft.plan)
+    state.rounds.put(id, Private(tx.user_id, draft))
+    :changed(id)
   })
-
-  in_full(reply, () => Round { plan })
 }
 
 fn delete(caller: SignedIn<Text>, request: Request, id: Str) -> Response {
@@ -104,38 +77,36 @@ fn delete(caller: SignedIn<Text>, request: Request, id: Str) -> Response {
   })
 }
 
+fn as_open(round: Round) -> Round { Round { ..round, status: :open } }
+
 fn open(caller: SignedIn<Text>, request: Request, id: Str) -> Response {
-  reply = database.write(request, caller, (state, tx) => {
-    engineer = access.engineer(state, tx.user_id, id)
-    draft = engineer.round
-    draft.status.must_be(:draft)
+  receipts.write_step(request, caller, id, as_open, (state, tx, engineer, opened) => {
+    engineer.round.status.must_be(:draft)
     if round_audio.refusal_to_open(state, engineer) is some(refusal) {
-      return http.json(409, json.encode(refusal))
+      return :refused(http.json(409, json.encode(refusal)))
     }
 
-    prove state.is_playable(id, draft.plan, private_rows.read_as(tx.user_id))
-    state.rounds.put(id, Private(tx.user_id, Round { ..draft, status: :open }))
-    http.json_of(200, Receipt { id })
+    round_id = engineer.round_id
+    prove state.is_playable(round_id, opened.plan, private_rows.read_as(tx.user_id))
+    state.rounds.put(round_id, Private(tx.user_id, opened))
+    :changed(round_id)
   })
-
-  in_full(reply, () => Round { plan: fixed_plan(caller.id, id), status: :open })
 }
+
+fn as_closed(round: Round) -> Round { Round { ..round, status: :closed } }
 
 // The report is made in the same change that closes the round, so it has every score that was
 // accepted.
 fn close(caller: SignedIn<Text>, request: Request, id: Str) -> Response {
-  reply = database.write(request, caller, (state, tx) => {
-    running = access.engineer(state, tx.user_id, id).round
-    running.status.must_be(:open)
-    round = Round { ..running, status: :closed }
-    state.rounds.put(id, Private(tx.user_id, round))
+  receipts.write_step(request, caller, id, as_closed, (state, tx, engineer, closed) => {
+    engineer.round.status.must_be(:open)
+    round_id = engineer.round_id
+    state.rounds.put(round_id, Private(tx.user_id, closed))
 
-    submissions = access.engineer(state, tx.user_id, id).submissions(state)
-    state.reports.insert(id, Private(tx.user_id, report.analyze(round.plan, submissions)))
-    http.json_of(200, Receipt { id })
+    submissions = access.engineer(state, tx.user_id, round_id).submissions(state)
+    state.reports.insert(round_id, Private(tx.user_id, report.analyze(closed.plan, submissions)))
+    :changed(round_id)
   })
-
-  in_full(reply, () => Round { plan: fixed_plan(caller.id, id), status: :closed })
 }
 
 fn show_report(caller: SignedIn<Text>, request: Request, id: Str) -> Report {
