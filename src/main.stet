@@ -12,6 +12,7 @@ import server/saved_state
 import ./access
 import ./accounts
 import ./audio
+import ./guarantees
 import ./listening
 import ./panel
 import ./rounds

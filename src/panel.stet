@@ -79,37 +79,6 @@ pub fn remove_listener(edit state: State, user_id: Str, id: Str, listener_id: St
   _ = state.trials.remove_range(:under((id, listener_id)))
 }
 
-// Nothing calls this. With these claims on `remove_listener` itself, the proof in secrecy.stet
-// wouldn't look inside it.
-pub fn only_listener_is_removed(edit state: State, user_id: Str, id: Str, listener_id: Str) {
-  // An open round's engineer can remove any of its listeners who has rated nothing.
-  spec reader = private_rows.read_as(user_id)
-  claim succeeds
-    == ((old state).rounds.row(id)?.read(reader)?.status == :open
-      and (old state).seats.row((id, listener_id)) is not none
-      and every (_, stored) in (old state).trial_rows(id, listener_id) {
-        stored.read(reader)?.scores is none
-      })
-
-  claim if fails { identical(state, old state) }
-
-  // Their place and their trials go, and nothing else changes.
-  claim if succeeds {
-    state.seats.row((id, listener_id)) is none
-      and state.seats.differs_only_at((old state).seats, (id, listener_id))
-      and state.differs_only_in_seats_and_trials(old state)
-      and every key: TrialKey {
-        if key.0 == id and key.1 == listener_id {
-          state.trials.row(key) is none
-        } else {
-          identical(state.trials.row(key), (old state).trials.row(key))
-        }
-      }
-  }
-
-  remove_listener(edit state, user_id, id, listener_id)
-}
-
 pub data PanelReply is Json { listeners: List<ListenerReply> }
 
 // This and `show_cues` only pass their inputs to functions that secrecy.stet covers.

@@ -1,9 +1,11 @@
-// Proves that no reply to a listener depends on which versions are behind the codes, apart from the
-// samples that they're played, and that the engineer's views of the panel don't depend on the
-// scores. Nothing calls this code.
+// Proves that an outsider gets nothing from a round, that no reply to a listener depends on which
+// versions are behind the codes, apart from the samples that they're played, and that the
+// engineer's views of the panel don't depend on the scores. As in guarantees.stet, each public
+// function is a theorem, which `stet prove` checks and which never has to run.
 //
-// Each function makes a reply in two worlds, and compares refusals too. The worlds differ in one
-// trial, which may be anyone's, so by repeating that they may differ in every trial.
+// To show that something is hidden, a function makes a reply in two worlds, and compares refusals
+// too. The worlds differ in one trial, which may be anyone's, so by repeating that they may differ
+// in every trial.
 import error
 import server/private_rows { Private, Reader }
 import ./access
@@ -21,6 +23,26 @@ type Outcome<T> = replied(T) | refused(error.Error)
 
 fn outcome<T>(reply: fn() -> T fails error.Error) -> Outcome<T> {
   :replied(reply() catch refusal { return :refused(refusal) })
+}
+
+// Someone who isn't on a round's panel, as after their removal, can't see, hear or score anything
+// in it.
+pub fn outsider_gets_nothing(
+  edit state: State,
+  user_id: Str,
+  id: Str,
+  number: Int,
+  code: Str,
+  new: NewScores,
+  wanted: PageWanted,
+) -> Bool {
+  proved require state.seats.row((id, user_id)) is none
+  claim if succeeds { result }
+
+  outcome(() => listening.sheet_reply(state, user_id, id)) is :refused(_)
+    and outcome(() => listening.audio_reply(state, user_id, id, number, code)) is :refused(_)
+    and outcome(() => listening.save_scores(edit state, user_id, id, number, new)) is :refused(_)
+    and listening.list_reply(state, user_id, wanted).rounds.all(round => round.id != id)
 }
 
 // Two trials that may differ only in which versions are behind their codes.

@@ -15,13 +15,6 @@ pub fn blind(number: Int, clip_name: Str, trial: Trial) -> BlindTrial {
   BlindTrial { number, clip: clip_name, codes: trial.codes, scores: trial.scores }
 }
 
-// A trial looks the same whichever versions are behind its codes.
-pub proof fn versions_are_hidden(number: Int, clip_name: Str, one: Trial, other: Trial) {
-  require one.codes == other.codes and one.scores == other.scores
-
-  claim blind(number, clip_name, one) == blind(number, clip_name, other)
-}
-
 pub type Role = original | degraded | method
 
 // The role is apart from the method's name, so that a method may be called "original".
