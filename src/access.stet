@@ -29,7 +29,7 @@ pub fn engineer(state: State, user_id: Str, round_id: Str) -> Engineer {
 
 // Returns each listener's id and seat, in the order that they signed up.
 pub fn Engineer.seats(self, state: State) -> List<(Text, Seat)> {
-  rows = state.seats_in(@round_id)
+  rows = state.read_seat_rows(@round_id)
   rows.map((((_, listener_id), stored)) => (listener_id, contents(stored, @reader)))
 }
 
@@ -37,7 +37,7 @@ pub fn Engineer.trials_rated(self, state: State, listener_id: Str) -> Int {
   claim result == state.trial_rows(@round_id, listener_id)
     .count(row => row.1.read(@reader)?.scores is not none)
 
-  rows = state.trials_of(@round_id, listener_id)
+  rows = state.read_trial_rows(@round_id, listener_id)
   rows.count(((_, stored)) => contents(stored, @reader).scores is not none)
 }
 
@@ -59,7 +59,7 @@ pub fn Engineer.cue_sheet(self, state: State, listener_id: Str) -> List<CuedTria
   }
 
   if not state.seats.has((@round_id, listener_id)) { fail error.not_found() }
-  rows = state.trials_of(@round_id, listener_id)
+  rows = state.read_trial_rows(@round_id, listener_id)
   rows.map((((_, _, number), stored)) => sheet.cued(number, @round.plan, contents(stored, @reader)))
 }
 
@@ -78,7 +78,7 @@ pub fn Engineer.submissions(self, state: State) -> List<Submission> {
 fn Engineer.ratings(self, state: State, listener_id: Str) -> List<Rating> {
   claim are_ratings_of(result, state.trial_rows(@round_id, listener_id), @reader)
 
-  rows = state.trials_of(@round_id, listener_id)
+  rows = state.read_trial_rows(@round_id, listener_id)
   var ratings = List<Rating>()
   for (_, stored) in rows {
     if contents(stored, @reader).rating() is some(rating) { ratings.push(rating) }
@@ -149,7 +149,7 @@ pub fn Listener.trials(self, state: State) -> List<BlindTrial> {
       and result[at].scores == trial.scores
   }
 
-  state.trials_of(@round_id, @id).map((((_, _, number), stored)) => {
+  state.read_trial_rows(@round_id, @id).map((((_, _, number), stored)) => {
     trial = contents(stored, @reader)
     sheet.blind(number, @round.plan.clips[trial.clip].name, trial)
   })

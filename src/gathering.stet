@@ -56,70 +56,52 @@ pub spec fn State.trial_rows(
   @trials.entries().filter(row => row.0.0 == round_id and row.0.1 == listener_id)
 }
 
-pub fn State.seats_in(self, round_id: Str) -> List<(SeatKey, Private<Seat>)> {
+// The code for `seat_rows`, which walks just those rows.
+pub fn State.read_seat_rows(self, round_id: Str) -> List<(SeatKey, Private<Seat>)> {
   claim identical(result, @seat_rows(round_id))
 
   rows = @seats.all().under(round_id).to_list()
-  spec wanted = @seat_rows(round_id)
-  prove every row in rows {
-    row.0.0 == round_id and identical(@seats.row(row.0), some(row.1))
-  }
-
-  prove every row in rows {
-    any other in @seats.entries() { identical(row, other) }
-  }
-
-  prove every row in rows {
-    any other in wanted { identical(row, other) }
-  }
-
-  prove every row in wanted {
-    any other in rows { identical(row, other) }
-  }
-
-  // Both lists have the same rows, and are in the order of their keys.
-  prove every j in 0..rows.size {
-    every i in 0..j { rows[i].0 < rows[j].0 }
-  }
-
-  prove every j in 0..wanted.size {
-    every i in 0..j { wanted[i].0 < wanted[j].0 }
-  }
-
-  proof same_members_sorted(rows, wanted, (a, b) => a.0 < b.0)
+  proof walk_is_filter(rows, @seats.entries(), row => row.0.0 == round_id, (a, b) => a.0 < b.0)
   rows
 }
 
-pub fn State.trials_of(self, round_id: Str, listener_id: Str) -> List<(TrialKey, Private<Trial>)> {
+// The code for `trial_rows`, which walks just those rows.
+pub fn State.read_trial_rows(
+  self,
+  round_id: Str,
+  listener_id: Str,
+) -> List<(TrialKey, Private<Trial>)> {
   claim identical(result, @trial_rows(round_id, listener_id))
 
   rows = @trials.all().under((round_id, listener_id)).to_list()
-  spec wanted = @trial_rows(round_id, listener_id)
-  prove every row in rows {
-    row.0.0 == round_id and row.0.1 == listener_id and identical(@trials.row(row.0), some(row.1))
-  }
-
-  prove every row in rows {
-    any other in @trials.entries() { identical(row, other) }
-  }
-
-  prove every row in rows {
-    any other in wanted { identical(row, other) }
-  }
-
-  prove every row in wanted {
-    any other in rows { identical(row, other) }
-  }
-
-  // Both lists have the same rows, and are in the order of their keys.
-  prove every j in 0..rows.size {
-    every i in 0..j { rows[i].0 < rows[j].0 }
-  }
-
-  prove every j in 0..wanted.size {
-    every i in 0..j { wanted[i].0 < wanted[j].0 }
-  }
-
-  proof same_members_sorted(rows, wanted, (a, b) => a.0 < b.0)
+  proof walk_is_filter(
+    rows,
+    @trials.entries(),
+    row => row.0.0 == round_id and row.0.1 == listener_id,
+    (a, b) => a.0 < b.0,
+  )
   rows
+}
+
+// A walk that finds just the wanted entries of a table, in the table's order, is a filter of them.
+proof fn walk_is_filter<T: Exact>(
+  rows: [T],
+  entries: [T],
+  is_wanted: fn(T) -> Bool,
+  before: fn(T, T) -> Bool,
+) {
+  require rows.strictly_sorted(before), entries.strictly_sorted(before)
+  require every row in rows {
+    is_wanted(row) and any other in entries { identical(row, other) }
+  }
+
+  require every row in entries {
+    if is_wanted(row) {
+      any other in rows { identical(row, other) }
+    }
+  }
+
+  claim identical(rows, entries.filter(is_wanted))
+
+  same_members_sorted(rows, entries.filter(is_wanted), before)
 }

@@ -65,7 +65,7 @@ fn seat_rules(before: State, after: State, edit tx: Tx) {
   proved require kept_seats_are_fair
 
   leaves_whole = seats.all_changes(before.seats, ((round_id, listener_id), _, later) => {
-    later is not none or after.trials_of(round_id, listener_id).is_empty()
+    later is not none or after.read_trial_rows(round_id, listener_id).is_empty()
   })
     and trials.all_changes(before.trials, ((round_id, listener_id, _), _, later) => {
       seat = (round_id, listener_id)
