@@ -1,9 +1,13 @@
 # Blind Listening Panel
 
-An HTTP service that runs blind ratings of audio processing methods. Each listener scores coded
-versions of each clip from 0 to 100, among them the untouched original and a degraded copy. At
-closing it sets aside those who keep missing these two controls, compares the methods within each
-remaining listener, and names any material on which the order reverses.
+This is an HTTP service for a team that wants to know which of its audio processing methods, such as
+ways to stretch time, sounds best. An engineer sets up a round with some clips and methods. Each
+listener then scores every version of each clip from 0 to 100, under codes that don't say which is
+which. Two of the versions are controls: the untouched original, and a deliberately degraded copy.
+
+When the round closes, the service sets aside the listeners who keep missing those controls, and
+compares the methods within each listener who is left. Its report gives each difference with a range
+for its uncertainty, and names any material, such as drums, on which the order reverses.
 
 The engineer uploads each version once, and the service plays it under each listener's codes. They
 also get a cue sheet for each listener, which says what's behind each code, and have to keep it from
@@ -18,43 +22,126 @@ and `HOSTS` lists the names that it answers to. Anyone who can reach it can sign
 account can take up to about 250 MB of its memory and 4 GiB of its disk for good. So keep it where
 only people whom you trust can reach it.
 
-This runs a round with one listener, from files such as snare/original.wav and aria/wsola.wav:
+## A first round
 
-```sh
-api() { curl -sw '\n' "127.0.0.1:8080$2" -H "Authorization: Bearer $1" "${@:3}"; }
-join() { curl -s 127.0.0.1:8080/join -d "name=$1&password=a+long+password" | jq -r .token; }
-eve=$(join eve) ann=$(join ann)
+With the server running, paste these three steps into bash in another terminal. They need jq, and
+curl 7.82 or later.
 
+First eve, the engineer, plans a round that compares two methods on two clips. She uploads the four
+versions of each clip, and opens the round. Here one second of silence stands in for every file.
+
+```bash
+cd "$(mktemp -d)"
+{ printf 'RIFF\xa4\x3e\0\0WAVEfmt \x10\0\0\0\1\0\1\0\x40\x1f\0\0\x80\x3e\0\0\2\0\x10\0'
+  printf 'data\x80\x3e\0\0'; head -c 16000 /dev/zero; } > silence.wav
+
+url=http://127.0.0.1:8080
+api() { curl -fsS "$url$2" -H "Authorization: Bearer $1" "${@:3}"; }
+sign_in() {
+  form="name=$1&password=a+long+password"
+  { curl -fs $url/join -d "$form" || curl -fsS $url/login -d "$form"; } | jq -r .token
+}
+
+eve=$(sign_in eve)
 id=$(api $eve /rounds --json '{"title": "Half speed", "methods": ["vocoder", "wsola"],
   "clips": [{"name": "snare", "material": "drums"}, {"name": "aria", "material": "voice"}],
   "limits": {"original_at_least": 90, "degraded_at_most": 50, "max_missed_percent": 15}}' | jq -r .id)
 for clip in snare aria; do
-  for role in original degraded; do
-    api $eve "/rounds/$id/audio?clip=$clip&role=$role" -T $clip/$role.wav
-  done
-  for method in vocoder wsola; do
-    api $eve "/rounds/$id/audio?clip=$clip&role=method&method=$method" -T $clip/$method.wav
+  for role in original degraded 'method&method=vocoder' 'method&method=wsola'; do
+    api $eve "/rounds/$id/audio?clip=$clip&role=$role" -T silence.wav > /dev/null
   done
 done
-api $eve /rounds/$id/open -X POST
-seat=$(api $eve /rounds/$id/listeners --json '{"name": "ann"}' | jq -r .id)
-api $eve /rounds/$id/listeners/$seat/cues
-
-for code in reference $(api $ann /listening/$id | jq -r '.trials[0].codes[]'); do
-  api $ann /listening/$id/trials/1/audio/$code -o $code.wav
-done
-scores=$(api $ann /listening/$id | jq '.trials[0].codes as [$a, $b, $c, $d]
-  | {scores: {($a): 100, ($b): 20, ($c): 65, ($d): 80}}')
-api $ann /listening/$id/trials/1 -X PUT --json "$scores"
-
-api $eve /rounds/$id/close -X POST
-api $eve /rounds/$id/report
+api $eve /rounds/$id/open -X POST > /dev/null
 ```
+
+Then she enrolls three listeners. Each gets a trial for each clip, downloads its reference and its
+four codes, and gives each code a score. Real listeners score by ear. These ones peek at eve's cue
+sheet, and pretend that the vocoder is better on the aria and worse on the snare.
+
+```bash
+taste=0
+for name in ann bob cat; do
+  token=$(sign_in $name) taste=$((taste + 1))
+  seat=$(api $eve /rounds/$id/listeners --json "{\"name\": \"$name\"}" | jq -r .id)
+  for number in 1 2; do
+    trial=/listening/$id/trials/$number
+    for code in reference $(api $token /listening/$id | jq -r ".trials[$number - 1].codes[]"); do
+      api $token $trial/audio/$code -o $name-$number-$code.wav
+    done
+    scores=$(api $eve /rounds/$id/listeners/$seat/cues | jq ".trials[$number - 1]
+      | {original: 100, degraded: 20, wsola: 60, vocoder: ({aria: 90, snare: 50}[.clip] + $taste)}
+        as \$ear | {scores: (.cues | map({(.code): \$ear[.method // .role]}) | add)}")
+    api $token $trial -X PUT --json "$scores" > /dev/null
+  done
+done
+```
+
+Last, she closes the round, and picks the main findings out of its report.
+
+```bash
+api $eve /rounds/$id/close -X POST > /dev/null
+api $eve /rounds/$id/report | jq -c '{best}, (.comparisons[] | {first, second, reverses_on},
+  .overall, (.materials[] | {material} + (.difference | {mean, verdict})))'
+```
+
+```json
+{"best":"vocoder"}
+{"first":"vocoder","second":"wsola","reverses_on":["drums"]}
+{"listeners":3,"mean":12,"range":{"low":9.51,"high":14.49},"verdict":"first_better"}
+{"material":"drums","mean":-8,"verdict":"second_better"}
+{"material":"voice","mean":32,"verdict":"first_better"}
+```
+
+The vocoder wins. On average it scored 12 points above wsola, and with more listeners like these its
+lead would probably be between 9.51 and 14.49. That whole range is above zero, so the vocoder is
+declared better. On drums the order reverses, and wsola is better by 8 points.
+
+## Reading a report
+
+A listener misses a trial by scoring the original below `original_at_least`, or the degraded copy
+above `degraded_at_most`. They're set aside if they miss at least two, and more than
+`max_missed_percent` of those that they rated. A trial in which they miss both controls is one miss.
+The report's `listeners` has each one's counts. Someone who rated one trial or none is always kept, but weighs
+only as much as they rated. **So a round with one clip screens nobody.**
+
+`comparisons` has an entry for each pair of methods. Each has the difference between them `overall`,
+and again on each of the `materials`.
+
+- A difference's `listeners` counts the kept listeners who rated any of those clips.
+- `mean` is the first method's score minus the second's, averaged over all of their trials of those
+  clips. Each trial counts the same, so someone who rated ten has ten times the say of someone who
+  rated one.
+- `range` comes from how far the mean moves when each listener is left out in turn. If they all
+  rated equally many trials, it's the usual paired t interval. If one or two did most of the rating,
+  the panel is treated as hardly larger than that, and the range can be much wider. NOTES.md has the
+  formula.
+- The more ranges there are, the likelier that one excludes zero by luck, so they're widened to
+  share a 5% risk. The overall ranges share it between the pairs of methods. The materials' ranges
+  share another 5% between every pair on every material in the plan, rated or not. So a plan with
+  many materials has wide ranges on each, and a small reversal may go unnamed.
+- `range` is null with fewer than two listeners. It's also null if every listener has the very same
+  mean lead and there are few enough for that to be luck. Overall, that's under 6 with two methods,
+  rising to under 11 with ten. On a material it rises further, to under 18 with ten methods and 100
+  materials.
+- `verdict` is `first_better` or `second_better` if the range excludes zero, and else `undecided`.
+- `reverses_on` names each material whose winner is the overall loser. If the overall verdict is
+  undecided, it names the materials that have opposite winners.
+- `best`, at the top of the report, is the method that beats every other overall, or null.
+
+The ranges speak for these clips, as they'd be heard by more listeners. They say nothing about other
+music, even of the same material.
+
+**The 5% holds only if listeners' tastes follow a bell curve.** If they split into two camps, a panel
+of under five names a false winner far more often: 23% of the time with three listeners. A larger
+panel can too, if a few listeners strongly dislike a method. If one in ten does, that's about 43% of
+the time with eight listeners, and 12% with twenty. REVIEWS.md describes those simulations.
+
+## Routes
 
 | Who | Route | What it does |
 |-|-|-|
 | Anyone | `POST /join`, `POST /login` | Takes `name` and `password`, and returns a `token`, which `POST /logout` ends |
-| Any member | `POST /rounds` | Makes a draft, whose engineer they are. The limits above are the defaults |
+| Any member | `POST /rounds` | Makes a draft, whose engineer they are. The example's limits are the defaults |
 | Engineer | `GET /rounds`, `GET /rounds/:id` | Lists their rounds, or shows one |
 | | `PUT /rounds/:id`, `DELETE /rounds/:id` | Replaces a draft's plan, or deletes a draft |
 | | `PUT /rounds/:id/audio?clip=&role=&method=` | Stores or replaces one version of a draft's clip |
@@ -159,53 +246,6 @@ The server can keep running.
 sed -n 's|.*audio: not in the store: ||p' start.log > unused.log
 (cd data/audio && xargs rm -f) < unused.log
 ```
-
-## Reading a report
-
-A listener misses a trial by scoring the original below `original_at_least`, or the degraded copy
-above `degraded_at_most`. They're set aside if they miss at least two, and more than
-`max_missed_percent` of those that they rated. A trial in which they miss both controls is one miss.
-`listeners` has each one's counts. Someone who rated one trial or none is always kept, but weighs
-only as much as they rated. **So a round with one clip screens nobody.**
-
-`comparisons` has an entry like this for each pair of methods:
-
-```json
-{"first": "vocoder", "second": "wsola",
- "overall": {"listeners": 3, "mean": 14.33, "range": {"low": 11.84, "high": 16.82},
-             "verdict": "first_better"},
- "reverses_on": ["drums"],
- "materials": [{"material": "drums", "difference": {"listeners": 3, "mean": -19.00, "…": "…"}}]}
-```
-
-- `listeners` counts the kept listeners who rated any of those clips.
-- `mean` is the first method's score minus the second's, averaged over all of their trials of those
-  clips. Each trial counts the same, so someone who rated ten has ten times the say of someone who
-  rated one.
-- `range` comes from how far the mean moves when each listener is left out in turn. If they all
-  rated equally many trials, it's the usual paired t interval. If one or two did most of the rating,
-  the panel is treated as hardly larger than that, and the range can be much wider. NOTES.md has the
-  formula.
-- The more ranges there are, the likelier that one excludes zero by luck, so they're widened to
-  share a 5% risk. The overall ranges share it between the pairs of methods. The materials' ranges
-  share another 5% between every pair on every material in the plan, rated or not. So a plan with
-  many materials has wide ranges on each, and a small reversal may go unnamed.
-- `range` is null with fewer than two listeners. It's also null if every listener has the very same
-  mean lead and there are few enough for that to be luck. Overall, that's under 6 with two methods,
-  rising to under 11 with ten. On a material it rises further, to under 18 with ten methods and 100
-  materials.
-- `verdict` is `first_better` or `second_better` if the range excludes zero, and else `undecided`.
-- `reverses_on` names each material whose winner is the overall loser. If the overall verdict is
-  undecided, it names the materials that have opposite winners.
-- `best`, at the top of the report, is the method that beats every other overall, or null.
-
-The ranges speak for these clips, as they'd be heard by more listeners. They say nothing about other
-music, even of the same material.
-
-**The 5% holds only if listeners' tastes follow a bell curve.** If they split into two camps, a panel
-of under five names a false winner far more often: 23% of the time with three listeners. A larger
-panel can too, if a few listeners strongly dislike a method. If one in ten does, that's about 43% of
-the time with eight listeners, and 12% with twenty. REVIEWS.md describes those simulations.
 
 ## What's proved, and what's tested
 
