@@ -25,8 +25,8 @@ None.
     listener's trials, codes and scores as they were.
 11. Accepted audio stays until its engineer drops it, whatever store the server is started on. A
     start never deletes a file that the service didn't make.
-12. Whatever idempotency keys one account sends, it takes about 250 MB of memory at most, and another
-    team can still finish its round.
+12. Whatever idempotency keys one account sends, it takes about 250 MB of memory at most, and
+    another team can still finish its round.
 
 ## Other rules
 These are the ones that neither SPEC.md nor README.md gives.

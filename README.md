@@ -45,7 +45,8 @@ sign_in() {
 eve=$(sign_in eve)
 id=$(api $eve /rounds --json '{"title": "Half speed", "methods": ["vocoder", "wsola"],
   "clips": [{"name": "snare", "material": "drums"}, {"name": "aria", "material": "voice"}],
-  "limits": {"original_at_least": 90, "degraded_at_most": 50, "max_missed_percent": 15}}' | jq -r .id)
+  "limits": {"original_at_least": 90, "degraded_at_most": 50, "max_missed_percent": 15}}' |
+  jq -r .id)
 for clip in snare aria; do
   for role in original degraded 'method&method=vocoder' 'method&method=wsola'; do
     api $eve "/rounds/$id/audio?clip=$clip&role=$role" -T silence.wav > /dev/null
@@ -101,8 +102,8 @@ declared better. On drums the order reverses, and wsola is better by 8 points.
 A listener misses a trial by scoring the original below `original_at_least`, or the degraded copy
 above `degraded_at_most`. They're set aside if they miss at least two, and more than
 `max_missed_percent` of those that they rated. A trial in which they miss both controls is one miss.
-The report's `listeners` has each one's counts. Someone who rated one trial or none is always kept, but weighs
-only as much as they rated. **So a round with one clip screens nobody.**
+The report's `listeners` has each one's counts. Someone who rated one trial or none is always kept,
+but weighs only as much as they rated. **So a round with one clip screens nobody.**
 
 `comparisons` has an entry for each pair of methods. Each has the difference between them `overall`,
 and again on each of the `materials`.
@@ -131,10 +132,13 @@ and again on each of the `materials`.
 The ranges speak for these clips, as they'd be heard by more listeners. They say nothing about other
 music, even of the same material.
 
-**The 5% holds only if listeners' tastes follow a bell curve.** If they split into two camps, a panel
-of under five names a false winner far more often: 23% of the time with three listeners. A larger
-panel can too, if a few listeners strongly dislike a method. If one in ten does, that's about 43% of
-the time with eight listeners, and 12% with twenty. REVIEWS.md describes those simulations.
+**The 5% holds only if listeners' tastes follow a bell curve.** If they split into two camps, a
+panel of under five names a false winner far more often. A larger panel can too, if a few listeners
+strongly dislike a method. Both were simulated, in 600 rounds of two equally good methods with every
+clip rated. When half of all listeners preferred each method by 20 points, give or take up to 10 on
+each of two clips, three listeners named a winner 23% of the time. When nine in ten preferred one by
+5 points and the rest preferred the other by 45, give or take up to 5 on each of four clips, eight
+listeners did so 43% of the time, and twenty did 12%.
 
 ## Routes
 
@@ -156,6 +160,8 @@ the time with eight listeners, and 12% with twenty. REVIEWS.md describes those s
 | Listener | `GET /listening`, `GET /listening/:id` | Lists their rounds, or shows their trials in one, and `has_audio` |
 | | `GET /listening/:id/trials/:number/audio/:code` | Plays the version behind a code, or the original for `reference` |
 | | `PUT /listening/:id/trials/:number` | Gives or replaces a trial's scores, one for each code |
+
+NOTES.md gives the limits on a plan's size, and the other rules that this page leaves out.
 
 The two lists of rounds take `?limit=` and `?from=`, which is the `next` of the page before.
 
@@ -217,7 +223,7 @@ you've copied the file back, the clip plays again, with no restart.
 - **The service doesn't match loudness.** A louder version tends to score better, so match them
   before you upload.
 - **It can't stop someone who compares samples by program from finding the original,** which has
-  the same samples as the reference.
+  the same samples as the reference. The silence at the end can also show them a version's length.
 
 ## Restoring, and reclaiming room
 
@@ -226,14 +232,14 @@ out, so copy that folder just after each one.
 
 To restore, stop the server, and replace all of data/state.\* with the backup's. Copy the backup's
 audio into data/audio/, leaving what's there, and start the server. A start on the wrong store, or
-on none, does the audio no harm, so you can stop and put the right one back. But whatever an engineer
-drops or replaces meanwhile is gone. With `DATA_THERE=1`, the server refuses to start without a
-store.
+on none, does the audio no harm, so you can stop and put the right one back. But whatever an
+engineer drops or replaces meanwhile is gone. With `DATA_THERE=1`, the server refuses to start
+without a store.
 
 A start removes only the unfinished files of uploads that a crash cut off. It keeps any file named
 by 32 hex digits that the store doesn't name, and logs each of those, and then how many there are.
-They may be a crash's leftovers, another store's audio, or your own. To reclaim their room, start the
-server on the store that you mean to keep, with its log in a new file:
+They may be a crash's leftovers, another store's audio, or your own. To reclaim their room, start
+the server on the store that you mean to keep, with its log in a new file:
 
 ```sh
 tmp/main 2> start.log
@@ -247,88 +253,65 @@ sed -n 's|.*audio: not in the store: ||p' start.log > unused.log
 (cd data/audio && xargs rm -f) < unused.log
 ```
 
-## What's proved, and what's tested
+## What's proved
 
-Proved, taking the store library on trust. The proofs say nothing of a request that panics, or of
-how long one takes. They cover the rules on saved data, and the functions that the routes call. That
-each route passes those the real caller and what the request says, and adds nothing to the reply,
-even in a header, is only tested. Nothing is proved about the files in data/audio/.
-- Whichever route saves a report, it's made from its round's stored plan and limits, and from every
-  trial that its listeners rated. Each score goes back to the version behind its code.
-- A listener is set aside exactly when their control scores fail those limits.
-- Every pair of methods is compared, overall and once on each of the plan's materials. Each mean and
-  range uses all of the kept listeners' ratings of those clips, whatever they thought of the
-  methods, and each trial counts the same in a mean.
-- A range's standard error, effective size and degrees of freedom follow the formulas in NOTES.md.
-  Dividing the 5% risk between the ranges, the value of t, how many listeners a tie needs, and how
-  near the floating-point answer is to the exact one, are only tested.
-- A verdict names a winner exactly when the published range excludes zero. A method is `best` only
-  if its range against each of the others is in its favor, and if there's such a method, one is
-  named. `reverses_on` has just the materials that are described above.
-- No route changes a plan once its round has opened, reopens a round, removes a rated trial or its
-  listener, changes a report, or closes a round without a report that states its own limits. Only
-  its listener can score a trial, and only its engineer can enroll or remove a listener, both only
-  while the round is open. A listener and their trials are only removed together. These are also
-  checked on every write.
-- An open round's engineer can remove any of its listeners who has rated nothing. Their place and
-  trials go, and nothing else in any round changes. A refused removal changes nothing.
-- A member who isn't on a round's panel, as after a removal, doesn't have it in their list, and is
-  refused its trials, its audio and any scores. Which status each refusal has is only tested.
-- While the round is open, a score for each of a trial's codes is accepted and saved under that
-  code, and no other trial changes.
-- Every trial has each of the plan's versions exactly once, under different codes, and a deal has
-  each clip once. The cue sheet names the version that each code's score will go to.
-- Only its engineer can change which audio a round has, and never while it's open. A round with
-  audio opens only if it passes the check for missing versions and mixed formats. These are also
-  checked on every write. That the check finds every such problem is only tested.
-- An upload is recorded under the clip and version that it names, and no other version changes. When
-  a plan is replaced, each file is matched to the same names in the new one. Saving those matches is
-  only tested.
-- Audio is chosen only for an open round's own listener. For `reference` it's the original, and for
-  a code the service looks up the version that the code's score goes to. That the lookup finds that
-  version's own file, and that all of it is sent, with its header and silence, is only tested.
-- What a listener's four routes reply, refusals included, is the same whichever versions are behind
-  the codes, apart from the samples. That covers the format and length of what they're played, and
-  which files are checked for damage first. That a damaged clip's codes are then all refused alike,
-  and that they're told nothing from the report, or by any other route, is only tested.
-- The engineer's list of listeners, cue sheets and answer to a removal are the same whatever scores
-  were given, though they show who has rated. The report can't be read before the closing. That no
-  other route tells the engineer more is only tested.
+`stet prove` proves these for every input, starting with the brief's three promises.
 
-Checked on every write, and tested:
-- A round has at most 200 listeners. An engineer has at most 1,000 rounds, and a limit on their
-  total size (see NOTES.md).
-- An engineer has at most 4 GiB of audio, and none is kept for a version that isn't in a plan.
+1. **Listeners are excluded only by their control ratings, under limits fixed before the round
+   opened.** No route changes a plan once its round has opened, or removes a rated trial. A report
+   is made from that plan and from every rated trial. It sets a listener aside exactly when their
+   control scores fail the limits, and counts every rating of everyone else.
+2. **Every trial contains each version exactly once, under different codes, and a listener's replies
+   don't reveal which is which.** Apart from the samples, what their four routes reply is the same
+   whichever versions are behind the codes. That includes refusals, and the audio's format and
+   length.
+3. **No method is declared better when the range for the difference includes zero.** A verdict names
+   a winner exactly when the published range excludes zero, and `best` and `reverses_on` follow from
+   those ranges as described above.
 
-Only tested:
-- The value of t against published ones, and the ranges against a textbook and a plain model.
-- In simulated rounds of equally good methods, about 5% at most have an overall winner, even if the
-  scores are all in tens or listeners stop early. That rises to about 8% in small, uneven panels.
-  The same goes for a winner on any material. The simulated listeners' tastes follow a bell curve.
-- That a report from before listeners were weighed by their trials keeps its figures, and that a
-  round that was open then gets the new ones.
-- The counts of trials and misses that the report gives for each listener.
-- That the shuffles are even and independent of each other, and that the codes don't follow the
-  versions.
-- That enrolling a listener saves the whole of their deal.
-- That a listener can't tell the methods' names or the limits.
-- That a plan with a repeated name is refused.
-- That nobody reaches another team's round, and that no other listener sees a score.
-- That accepted scores survive crashes, and are counted even when they race with the closing. A
-  crash doesn't leave a round half closed, and a plan that races with the opening is kept exactly
-  if it was accepted.
-- That a removal frees its place and entries, works on a full disk and in an old round, and survives
-  crashes. If it races with the listener's first scores, just one of the two is accepted, and if it
-  races with the closing, the report agrees with its answer. Someone who's enrolled again has new
-  codes.
-- The largest round, of 200 listeners, 100 clips and 10 methods, on the built server.
-- That one account's plans, trials, reports and idempotency keys can't fill a server that has 384 MB
-  of memory. Tried by hand, the most audio files that it can have, about 416,000, took 245 MB with
-  their plans, their reports and 10,000 keys.
-- That a repeat under an idempotency key gets its first reply, even after a restart.
-- Which WAV files are accepted, that their tags are left out, and that dropped ones leave the disk.
-- That a refused or broken-off upload changes nothing, that an accepted one survives crashes, and
-  that one which races with the opening is kept exactly if it was accepted.
-- That a start on an older store, or on none, keeps all of the audio and anyone else's files.
-- The largest file, and a round of 1,200 files, on a built server that has 128 MB of memory.
-  slow/audio_quota.stet fills the 4 GiB there, and isn't part of the gate.
+These are proved too:
+- Every pair of methods is compared, overall and on each material. Each mean and range follows the
+  formula in NOTES.md, in floating point, given the values of t and how many listeners a tie needs.
+- Only its listener can score a trial, and only while the round is open. A score for each code is
+  then accepted, and goes to the version that the cue sheet names and that's looked up to be played.
+- The engineer's list of listeners, cue sheets and answer to a removal don't depend on what scores
+  were given. The report can't be read before the closing, and never changes afterward.
+- Only the engineer can enroll or remove a listener, and only in an open round. They can remove
+  anyone who has rated nothing, and that changes nothing else. Someone who isn't on the panel is
+  refused the round's trials and audio.
+- Only the engineer can change a round's audio, and never while it's open. An upload is recorded
+  under the clip and version that it names, and changes no other.
+
+The proofs take the store library on trust, and say nothing of a request that panics or of how long
+one takes. They're about the saved data and the functions that the routes call, and not about the
+HTTP around those or the files in data/audio/.
+
+## What's only tested
+
+`stet test --scripts` tests these, on a simulated server or the built one.
+
+- **Routes.** Each passes on the real caller and request, and adds nothing to the reply, even in a
+  header. Nobody reaches another team's round, and no other route gives away a score, a version, a
+  method's name or the limits. Refusals have the right status and code.
+- **Dealing.** The shuffles are even and independent, the codes don't follow the versions, and a
+  listener's whole deal is saved.
+- **Statistics.** The values of t, the sharing of the 5% risk, the rule for ties and the report's
+  counts of misses agree with published figures, worked examples or a plain model. With bell-curve
+  tastes, equally good methods get a winner in about 5% of simulated rounds at most, or about 8% in
+  small, uneven panels.
+- **Audio.** The right WAV files are accepted, and a round opens only with all of its audio or none.
+  A code plays the whole of its own file with no tags, even after the plan has been replaced, and a
+  damaged clip's codes are all refused alike. Dropped files leave the disk, and a start on the wrong
+  store loses none.
+- **Crashes and races.** Accepted scores, uploads and removals survive a crash, and a round is never
+  left half closed. A plan or an upload that races with the opening counts exactly if it was
+  accepted, as do scores or a removal that race with the closing. A repeat under an idempotency key
+  gets its first reply, even after a restart.
+- **Limits.** Those on listeners, rounds, entries and audio are checked on every write. The built
+  server runs the largest round, and handles the largest file in 128 MB of memory. One account's
+  plans, trials, reports and keys can't fill a server that has 384 MB.
+- **Old data.** A store from an earlier build still opens, and its reports keep their figures.
+
+Two things are tried outside those tests. slow/audio_quota.stet fills an engineer's 4 GiB. The most
+audio files that an account can have, about 416,000, were measured by hand, and took 245 MB of
+memory with their plans, their reports and 10,000 keys.
