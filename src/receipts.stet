@@ -26,7 +26,7 @@ pub fn write_draft(
   request: Request,
   caller: SignedIn<Text>,
   plan: Plan,
-  save: fn(edit State, edit Tx, Round) -> Ending fails error.Error,
+  save: fn(edit State, edit Tx, take Round) -> Ending fails error.Error,
 ) -> Response {
   reply = database.write(request, caller, (state, tx) => {
     respond(save(edit state, edit tx, Round { plan }))
@@ -44,7 +44,7 @@ pub fn write_step(
   caller: SignedIn<Text>,
   id: Str,
   step: fn(Round) -> Round,
-  save: fn(edit State, edit Tx, Engineer, Round) -> Ending fails error.Error,
+  save: fn(edit State, edit Tx, Engineer, take Round) -> Ending fails error.Error,
 ) -> Response {
   reply = database.write(request, caller, (state, tx) => {
     engineer = access.engineer(state, tx.user_id, id)
